@@ -1,0 +1,206 @@
+// Splits a line of text into a point and a pattern, and puts them together again.
+//
+// A pattern is the line with each of its three coordinates replaced by a letter. The letter gives
+// the fewest decimal places to print: `a` is none, `b` is one, and so on. So "1.500 -2.031 0.250\n"
+// has the pattern "d d d\n", as nearly every other line of its file does. The minus of "-0.000"
+// stays in the pattern, and so does all that follows z. A line with no point is its own pattern.
+
+const max_coordinate = 999_999_999_999_999
+const max_places = 9
+
+// A longer line is handled in pieces, so that unpacking needs only a small buffer.
+pub const max_line_size = 4096
+
+// A count of units. With three decimal places, 1.5 is 1,500 units.
+pub type Coordinate = Int where -max_coordinate <= it <= max_coordinate
+pub type Point = [Coordinate; 3]
+
+// How many decimal places one unit stands for.
+pub type Places = Int where 0 <= it <= max_places
+
+type ShownPlaces = Int where 0 <= it <= 25
+
+const separators = ascii_set(" \t,;+")
+
+// Returns where the line that begins at `start` ends, just after its newline.
+pub fn line_end(text: [u8], start: Size) -> Size {
+  require start < text.size
+  claim start < result <= text.size
+
+  rest = text[start..min(start + max_line_size, text.size)]
+  start + min(rest.find_or_end('\n') + 1, rest.size)
+}
+
+// A number as it's written. Its value is `digits` / 10 ^ `needed`.
+data Numeral {
+  start: Size,
+  end: Size,
+  is_negative: Bool,
+  digits: Coordinate,
+  shown: ShownPlaces,
+  needed: ShownPlaces,  // This leaves out trailing zeros.
+}
+
+// Reads the number that follows any separators, unless printing couldn't give the same text again.
+inline fn read_numeral(line: [u8], from: Size) -> Numeral? {
+  start = line.skip(from, separators)
+  is_negative = line.get(start) == '-'
+  first = start + Int(is_negative)
+  var at = first, digits = 0
+  while at < line.size and line[at].is_digit() {
+    digits = 10 * digits + Int(line[at] - '0')
+    if digits > max_coordinate { return none }
+    at += 1
+  }
+
+  if at == first or (at > first + 1 and line[first] == '0') { return none }
+
+  var shown = 0, needed = 0
+  if at + 1 < line.size and line[at] == '.' and line[at + 1].is_digit() {
+    at += 1
+    while at < line.size and line[at].is_digit() {
+      shown += 1
+      if line[at] != '0' {
+        digits = try with_zeros(digits, shown - needed)
+        digits += Int(line[at] - '0')
+        needed = shown
+      }
+
+      at += 1
+    }
+  }
+
+  if shown > 25 { return none }
+  Numeral { start, end: at, is_negative, digits, shown, needed }
+}
+
+inline fn with_zeros(digits: Int, count: Int) -> Coordinate? {
+  var scaled = digits
+  for _ in 0..count {
+    scaled *= 10
+    if scaled > max_coordinate { return none }
+  }
+
+  scaled
+}
+
+inline fn read_numerals(line: [u8]) -> [Numeral; 3]? {
+  x = try read_numeral(line, 0)
+  y = try read_numeral(line, x.end)
+  z = try read_numeral(line, y.end)
+  if y.start == x.end or z.start == y.end { return none }
+  [x, y, z]
+}
+
+// Returns the fewest places that suit 99% of a sample of the text's points, so that one odd line
+// can't make all the others dearer.
+pub fn usual_places(text: [u8]) -> Places {
+  var counts = [0; max_places + 1], start = 0
+  while start < text.size {
+    end = line_end(text, start)
+    if read_numerals(text[start..end]) is some([x, y, z]) {
+      if Places.of(max(x.needed, max(y.needed, z.needed))) is some(places) { counts[places] += 1 }
+    }
+
+    skip_to = end - 1 + text.size / 2048
+    start = if skip_to < text.size { line_end(text, skip_to) } else { text.size }
+  }
+
+  for places in 0..max_places {
+    if 100 * counts[..places + 1].sum() >= 99 * counts.sum() { return places }
+  }
+
+  max_places
+}
+
+pub type Splitter {
+  places: Places,
+  // The letters last used. They're kept while they still fit, so that the pattern seldom changes
+  // even in a file that drops trailing zeros.
+  fewest_shown: [ShownPlaces; 3] = [0; 3],
+}
+
+pub fn Splitter.new(places: Places) -> Splitter { Splitter { places } }
+
+// Returns the line's point, if it has one, and sets `pattern`, which is never longer than the line.
+pub fn Splitter.split(edit self, line: [u8], edit pattern: List<u8>) -> Point? {
+  pattern.clear()
+  if read_numerals(line) is some(numerals) and @point_of(numerals) is some(point) {
+    var at = 0
+    for axis, numeral in numerals {
+      for byte in line[at..numeral.start] { pattern.push(byte) }
+      if numeral.is_negative and numeral.digits == 0 { pattern.push('-') }
+      if numeral.shown != max(numeral.needed, @fewest_shown[axis]) {
+        @fewest_shown[axis] = numeral.shown
+      }
+
+      pattern.push(u8(@fewest_shown[axis]) + 'a')
+      at = numeral.end
+    }
+
+    pattern.extend(line[at..])
+    return point
+  }
+
+  pattern.extend(line)
+  none
+}
+
+fn Splitter.point_of(self, numerals: [Numeral; 3]) -> Point? {
+  var point: Point = [0; 3]
+  for axis, numeral in numerals {
+    if numeral.needed > @places { return none }
+    units = try with_zeros(numeral.digits, @places - numeral.needed)
+    point[axis] = if numeral.is_negative { -units } else { units }
+  }
+
+  point
+}
+
+// Appends the line that was split into this pattern and point.
+pub fn join(pattern: [u8], point: Point, places: Places, edit output: List<u8>) {
+  var axis = 0
+  for byte in pattern {
+    if axis < 3 and byte is 'a'..='z' {
+      print_coordinate(point[axis], places, Int(byte - 'a'), edit output)
+      axis += 1
+    } else {
+      output.push(byte)
+    }
+  }
+}
+
+fn print_coordinate(
+  coordinate: Coordinate,
+  places: Places,
+  fewest_shown: ShownPlaces,
+  edit output: List<u8>,
+) {
+  var rest = u64(coordinate.abs()), shown: Int = places
+  while shown > fewest_shown and rest % 10 == 0 {
+    rest /= 10
+    shown -= 1
+  }
+
+  // The digits are written backward, from the end of the buffer.
+  var buffer = [u8('0'); 64], at = 64 - max(fewest_shown - shown, 0) - shown
+  for index in reverse at..at + shown {
+    buffer[index] = u8(rest % 10) + '0'
+    rest /= 10
+  }
+
+  if at < 64 {
+    at -= 1
+    buffer[at] = '.'
+  }
+
+  for _ in 0..15 {
+    at -= 1
+    buffer[at] = u8(rest % 10) + '0'
+    rest /= 10
+    if rest == 0 { break }
+  }
+
+  if coordinate < 0 { output.push('-') }
+  output.extend(buffer[at..])
+}
