@@ -1,0 +1,98 @@
+// Turns text into an archive, a batch of lines at a time.
+
+import crc
+import ./frames { Frame }
+import ./lines { Point, Splitter }
+import ./range_coder { Encoder }
+import ./records { RecordCoder }
+
+// How much text is studied at once. It's some 700,000 points, or dozens of the finest sweeps.
+pub const batch_size = 1 << 24
+
+// A frame ends with the line that takes it past this. One line has under 40,000 decisions, at no
+// more than 16 bits each, so the frame stays below `frames.max_payload_size`.
+const full_payload_size = 1 << 15
+
+// Returns how much of `text` makes a batch: all of it if it's short, or else its whole lines.
+pub fn batch_end(text: [u8], limit: Size = batch_size) -> Size {
+  if text.size < limit { return text.size }
+  text[..limit].find_last('\n').map(newline => newline + 1) else limit
+}
+
+data Line { end: u32, pattern_start: u32, pattern_end: u32, has_point: Bool }
+
+// A batch's lines, taken apart. A pattern is kept once for each run of lines that has it.
+data Batch { lines: List<Line> = [], points: List<Point> = [], patterns: List<u8> = [] }
+
+fn split_lines(text: [u8], places: lines.Places) -> Batch {
+  var batch = Batch {}, splitter = Splitter.new(places)
+  var pattern = List<u8>(), pattern_start = 0, start = 0
+  while start < text.size {
+    end = lines.line_end(text, start)
+    found = splitter.split(text[start..end], edit pattern)
+    if found is some(point) { batch.points.push(point) }
+    if pattern != batch.patterns[pattern_start..] {
+      pattern_start = batch.patterns.size
+      batch.patterns.extend(pattern)
+    }
+
+    batch.lines.push(Line {
+      end: u32(end),
+      pattern_start: u32(pattern_start),
+      pattern_end: u32(batch.patterns.size),
+      has_point: found is not none,
+    })
+
+    start = end
+  }
+
+  batch
+}
+
+pub type Packer {
+  frames: frames.Writer = frames.Writer.new(),
+  records: RecordCoder = RecordCoder.new(),
+  text_checksum: u32 = 0,
+}
+
+pub fn Packer.new() -> Packer { Packer {} }
+
+// Returns the next part of the archive, which holds all of `text`.
+pub fn Packer.pack(edit self, text: [u8]) -> List<u8> {
+  require 0 < text.size <= batch_size
+
+  places = lines.usual_places(text)
+  batch = split_lines(text, places)
+  var output = List<u8>(), encoder = Encoder.new(), frame_start = 0, next_point = 0
+  @records.put_places(edit encoder, places)
+  for line in batch.lines {
+    pattern = batch.patterns[line.pattern_start..line.pattern_end]
+    if line.has_point {
+      @records.put_plain(edit encoder, batch.points[next_point], pattern)
+      next_point += 1
+    } else {
+      @records.put_text(edit encoder, pattern)
+    }
+
+    if encoder.size() >= full_payload_size or line.end == text.size {
+      @end_frame(replace(edit encoder, Encoder.new()), text[frame_start..line.end], edit output)
+      frame_start = line.end
+    }
+  }
+
+  output
+}
+
+// Returns the last part of the archive.
+pub fn Packer.finish(take self) -> List<u8> {
+  var output = List<u8>()
+  @frames.write(Frame { payload: [], text_checksum: @text_checksum }, edit output)
+  output
+}
+
+fn Packer.end_frame(edit self, take encoder: Encoder, text: [u8], edit output: List<u8>) {
+  @records.put_end_of_frame(edit encoder)
+  @text_checksum = crc.crc32(@text_checksum, text)
+  payload = encoder.finish()
+  @frames.write(Frame { payload, text_checksum: @text_checksum }, edit output)
+}

@@ -1,0 +1,33 @@
+import random
+import ./archives { expect_round_trip }
+
+type SmallBatch = Int where 1 <= it <= 200
+
+test "any bytes come back" (text: List<u8>) { _ = expect_round_trip(text) }
+
+test "any points come back, wherever the batches end" (points: List<Point>, limit: SmallBatch) {
+  _ = expect_round_trip(points.map(([x, y, z]) => "{x} {y} {z}\n").join(""), limit)
+}
+
+test "headers, comments, odd spellings and a missing last newline come back" {
+  _ = expect_round_trip(
+    each(
+      "",
+      "\n\n",
+      "3\r\n1.000,2.000,-0.000,17\r\n# moved\r\n1.001,2.5,3,18\r\n1e3 nan 4",
+      "999999999999999 -999999999999999 0\n-999999999999999 999999999999999 1000000000000000\n",
+    )
+  )
+}
+
+test "noise with no newlines comes back, across several frames" {
+  var rng = random.new(1)
+  noise = rng.bytes(3 * full_payload_size).filter(byte => byte != '\n')
+  _ = expect_round_trip(noise)
+}
+
+test "a batch ends with a whole line if it can" {
+  expect batch_end("ab\ncd\nef", 7) == 6
+  expect batch_end("ab\ncd", 7) == 5
+  expect batch_end("abcdefgh", 7) == 7
+}

@@ -1,0 +1,58 @@
+// Turns an archive back into text, a frame at a time.
+
+import crc
+import ./frames { Damage }
+import ./lines { Places }
+import ./range_coder { Decoder }
+import ./records { RecordCoder }
+
+const output_buffer_size = 1 << 16
+
+pub type Unpacker {
+  frames: frames.Reader = frames.Reader.new(),
+  records: RecordCoder = RecordCoder.new(),
+  places: Places = 0,
+  output: List<u8> = [],
+  text_checksum: u32 = 0,
+  pub readonly is_finished: Bool = false,
+}
+
+pub fn Unpacker.new() -> Unpacker { Unpacker {} }
+
+// Decodes the frame that `input` begins with, passes its text to `emit` in pieces, and returns the
+// frame's size. `input` has to be all the rest of the archive, or `frames.lookahead` bytes of it.
+pub fn Unpacker.read_frame<E>(edit self, input: [u8], emit: fn([u8]) fails E) -> Size {
+  claim if succeeds { 0 < result <= input.size }
+
+  (frame, size) = @frames.read(input)
+  @is_finished = frame.payload.is_empty()
+  if not @is_finished { @read_records(frame.payload, emit) }
+  if frame.text_checksum != @text_checksum { fail Damage.wrong_text }
+  size
+}
+
+fn Unpacker.read_records<E>(edit self, payload: [u8], emit: fn([u8]) fails E) {
+  var decoder = Decoder.new(payload)
+  loop {
+    record = @records.get(edit decoder)
+    if decoder.has_overrun { fail Damage.bad_record }
+
+    match record {
+      :plain(point) => lines.join(@records.pattern(), point, @places, edit @output)
+      :text => @output.extend(@records.pattern())
+      :places(places) => @places = places
+      :end_of_frame => break
+    }
+
+    if @output.size >= output_buffer_size { @flush(emit) }
+  }
+
+  if not decoder.is_at_end() { fail Damage.bad_record }
+  @flush(emit)
+}
+
+fn Unpacker.flush<E>(edit self, emit: fn([u8]) fails E) {
+  @text_checksum = crc.crc32(@text_checksum, @output)
+  emit(@output)
+  @output.clear()
+}
