@@ -3,19 +3,24 @@
 // A record begins with its kind, and a line's record ends with its pattern. What the coders have
 // learned carries on from one frame to the next.
 
+import ./angles { Angle, Ratio }
 import ./frames { Damage }
+import ./hit_coder { HitCoder }
 import ./lines { Coordinate, Places, Point }
 import ./number_coder { NumberCoder }
 import ./pattern_coder { PatternCoder }
 import ./range_coder { Decoder, Encoder, Odds }
+import ./scanner { Beam, BeamCount, Position, Scanner }
 
 pub type Record =
-  | plain(Point)    // A line whose point is stored without the help of a beam.
-  | text            // A line with no point.
-  | places(Places)  // The unit of the points that follow.
+  | hit(Point)        // A line whose point is on a beam.
+  | plain(Point)      // A line whose point is stored without the help of a beam.
+  | text              // A line with no point.
+  | places(Places)    // The unit of the points that follow.
+  | scanner(Scanner)  // The scanner whose beams the following hits are on.
   | end_of_frame
 
-type Kind = plain | text | places | end_of_frame
+type Kind = hit | plain | text | places | scanner | end_of_frame
 
 const kind_count = Kind.all.size
 
@@ -27,6 +32,7 @@ pub type RecordCoder {
   settings: NumberCoder = NumberCoder.new(),
   plain_steps: [NumberCoder; 3] = [NumberCoder.new(); 3],
   last_plain: Point = [0; 3],
+  hits: HitCoder? = none,
 }
 
 pub fn RecordCoder.new() -> RecordCoder { RecordCoder {} }
@@ -34,8 +40,24 @@ pub fn RecordCoder.new() -> RecordCoder { RecordCoder {} }
 // The pattern of the line that was last read.
 pub fn RecordCoder.pattern(self) -> [u8] { @patterns.pattern }
 
+pub fn RecordCoder.put_hit(
+  edit self,
+  edit encoder: Encoder,
+  beam: Beam,
+  point: Point,
+  pattern: [u8],
+) {
+  @put_kind(edit encoder, :hit)
+  edit hits = @hits else panic("a scanner comes before its hits")
+  hits.put(edit encoder, beam, point)
+  @patterns.put(edit encoder, pattern)
+}
+
 // A plain point is stored as its difference from the last plain one.
 pub fn RecordCoder.put_plain(edit self, edit encoder: Encoder, point: Point, pattern: [u8]) {
+  // It changes nothing that a hit is predicted from.
+  claim identical(@hits, old @hits)
+
   @put_kind(edit encoder, :plain)
   for axis in 0..3 {
     @plain_steps[axis].put(edit encoder, point[axis] - @last_plain[axis])
@@ -55,15 +77,39 @@ pub fn RecordCoder.put_places(edit self, edit encoder: Encoder, places: Places) 
   @settings.put(edit encoder, places)
 }
 
+pub fn RecordCoder.put_scanner(edit self, edit encoder: Encoder, device: Scanner) {
+  @put_kind(edit encoder, :scanner)
+  for position in device.origin { @settings.put(edit encoder, position) }
+  for axis in device.axes {
+    for ratio in axis { @settings.put(edit encoder, ratio) }
+  }
+
+  encoder.put_even(device.shape is :cone)
+  for angle in [device.first_sweep, device.sweep_step, device.first_beam, device.beam_step] {
+    for position in reverse 0..64 { encoder.put_even((angle >> position) & 1 == 1) }
+  }
+
+  @settings.put(edit encoder, device.beam_count)
+  @start_hits(device)
+}
+
 pub fn RecordCoder.put_end_of_frame(edit self, edit encoder: Encoder) {
   @put_kind(edit encoder, :end_of_frame)
 }
 
 pub fn RecordCoder.get(edit self, edit decoder: Decoder) -> Record fails Damage {
+  // Only a hit or a new scanner changes what hits are predicted from.
+  claim if succeeds and result is not (:hit(_) | :scanner(_)) { identical(@hits, old @hits) }
+
   record: Record = match @get_kind(edit decoder) {
+    :hit => {
+      edit hits = @hits else fail :bad_record
+      :hit(hits.get(edit decoder) else fail :bad_record)
+    }
     :plain => :plain(@get_plain(edit decoder))
     :text => :text
     :places => return :places(Places.of(@settings.get(edit decoder)) else fail :bad_record)
+    :scanner => return :scanner(@get_scanner(edit decoder) else fail :bad_record)
     :end_of_frame => return :end_of_frame
   }
 
@@ -78,6 +124,39 @@ fn RecordCoder.get_plain(edit self, edit decoder: Decoder) -> Point fails Damage
   }
 
   @last_plain
+}
+
+fn RecordCoder.get_scanner(edit self, edit decoder: Decoder) -> Scanner? {
+  var origin: [Position; 3] = [0; 3], axes: [[Ratio; 3]; 3] = [[0; 3]; 3]
+  for edit position in origin { position = try Position.of(@settings.get(edit decoder)) }
+  for edit axis in axes {
+    for edit ratio in axis { ratio = try Ratio.of(@settings.get(edit decoder)) }
+  }
+
+  device = Scanner {
+    origin,
+    axes,
+    shape: if decoder.get_even() { :cone } else { :fan },
+    first_sweep: get_angle(edit decoder),
+    sweep_step: get_angle(edit decoder),
+    first_beam: get_angle(edit decoder),
+    beam_step: get_angle(edit decoder),
+    beam_count: try BeamCount.of(@settings.get(edit decoder)),
+  }
+
+  @start_hits(device)
+  device
+}
+
+fn get_angle(edit decoder: Decoder) -> Angle {
+  var angle: Angle = 0
+  for _ in 0..64 { angle = (angle <<% 1) | u64(decoder.get_even()) }
+  angle
+}
+
+fn RecordCoder.start_hits(edit self, device: Scanner) {
+  @hits = none  // The old scanner's sweeps are freed before the new ones are made.
+  @hits = HitCoder.new(device)
 }
 
 inline fn RecordCoder.put_kind(edit self, edit encoder: Encoder, kind: Kind) {

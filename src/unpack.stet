@@ -38,9 +38,10 @@ fn Unpacker.read_records<E>(edit self, payload: [u8], emit: fn([u8]) fails E) {
     if decoder.has_overrun { fail Damage.bad_record }
 
     match record {
-      :plain(point) => lines.join(@records.pattern(), point, @places, edit @output)
+      :hit(point) | :plain(point) => lines.join(@records.pattern(), point, @places, edit @output)
       :text => @output.extend(@records.pattern())
       :places(places) => @places = places
+      :scanner(_) => {}
       :end_of_frame => break
     }
 
