@@ -1,0 +1,110 @@
+// Follows a scan from point to point, and says which beam each one is on.
+//
+// Its choices only affect the archive's size. A point comes back exactly from any beam.
+
+import ./grid { Grid, vector_of }
+import ./lines { Point }
+import ./scanner { Beam, Head, beams_between, index_after, near_beams, unit }
+
+// How many of the following points may confirm a jump.
+const witnesses = 4
+
+pub data Placement {
+  beam: Beam,
+  excess: Int,  // As in `Ray.excess`.
+}
+
+pub type Tracker {
+  grid: Grid,
+  head: Head,
+  last: Beam = Beam { sweep: 0, index: 0 },
+  heading: Int = 1,
+
+  // A point fits its beam snugly if its excess is within the slack. Past the tolerance, it's too
+  // far.
+  slack: Int,
+  tolerance: Int,
+}
+
+// `jitter` is how far the scanner's beams wander, in units, as a standard deviation.
+pub fn Tracker.new(estimate: Grid, jitter: F64) -> Tracker? {
+  wander = try (jitter * F64(unit)).to_int(0, scanner.max_distance)
+  Tracker {
+    grid: estimate,
+    head: Head.new(try estimate.scanner()),
+    slack: unit / 16 + 3 * wander,
+    tolerance: 2 * unit + 16 * wander,
+  }
+}
+
+pub fn Tracker.scanner(self) -> scanner.Scanner { @head.scanner }
+
+pub fn Tracker.is_snug(self, placement: Placement) -> Bool { placement.excess <= @slack }
+
+// Places the first of the points, or returns none if it should be stored plainly.
+pub fn Tracker.place(edit self, points: [Point]) -> Placement? {
+  require points.size > 0
+  claim if result is some(placed) { placed.excess <= @tolerance }
+
+  // A point that isn't placed has no say in where the next is looked for.
+  claim if result is none { @last == old @last and @heading == old @heading }
+
+  found = try @find(@last, points[0])
+
+  // Where beams are dense, a stray point may be on one by chance. So a jump needs a witness.
+  if not @are_neighbors(@last, found.beam) and not @is_confirmed(found.beam, points[1..]) {
+    return none
+  }
+
+  step = beams_between(@last.index, found.beam.index, @head.scanner.beam_count)
+  if 0 < step.abs() <= near_beams { @heading = step.sign() }
+  @last = found.beam
+  found
+}
+
+fn Tracker.is_confirmed(edit self, beam: Beam, following: [Point]) -> Bool {
+  for point in following.first_items(witnesses) {
+    if @find(beam, point) is some(next) and next.beam != beam and @are_neighbors(beam, next.beam) {
+      return true
+    }
+  }
+
+  false
+}
+
+fn Tracker.are_neighbors(self, a: Beam, b: Beam) -> Bool {
+  (Int(a.sweep) - b.sweep).abs() <= 1
+    and beams_between(a.index, b.index, @head.scanner.beam_count).abs() <= near_beams
+}
+
+// Near the axis, sweeps are closer together than rounding can tell. So this takes the first beam
+// that fits snugly, trying the cheapest to code first, and not just the closest.
+fn Tracker.find(edit self, from: Beam, point: Point) -> Placement? {
+  count = @head.scanner.beam_count
+  next = Beam { ..from, index: index_after(from.index, @heading, count) }
+  if @try_beam(next, point) is some(placement) and @is_snug(placement) { return placement }
+
+  bearing = @grid.pose.bearing(vector_of(point), @grid.sweep_angle(F64(from.sweep)))
+  index = index_after(0, try @grid.beams_to(bearing.beam).round().to_int(0, count), count)
+  var best: Placement? = none
+  for step in [0, 1, -1] {
+    sweep = i32.of(Int(from.sweep) + step) else continue
+    placement = @try_beam(Beam { sweep, index }, point) else continue
+    if @is_snug(placement) { return placement }
+    if placement.excess < (best?.excess else Int.max_value()) { best = placement }
+  }
+
+  if best is not none { return best }
+  sweep = try i32.of(try @grid.sweeps_to(bearing.sweep).round().to_int())
+  @try_beam(Beam { sweep, index }, point)
+}
+
+inline fn Tracker.try_beam(edit self, beam: Beam, point: Point) -> Placement? {
+  ray = try @head.ray(beam)
+  distance = try ray.distance_to(point[ray.main.axis])
+  excess = ray.excess(point, distance)
+
+  // Some programs write the origin for a missed beam. It's on every beam, but it isn't a hit.
+  if excess > @tolerance or distance < 2 * @tolerance { return none }
+  Placement { beam, excess }
+}
