@@ -1,21 +1,8 @@
 import vectors
-import ./grid { Pose }
-import ./tunnel { Rig }
-
-fn true_tracker(rig: Rig) -> Tracker {
-  truth = Grid {
-    pose: Pose { origin: rig.origin, axes: rig.axes(), shape: rig.shape },
-    first_sweep: rig.first_sweep.to_radians(),
-    sweep_step: rig.sweep_step.to_radians(),
-    first_beam: rig.first_beam.to_radians(),
-    beam_step: rig.beam_step.to_radians(),
-  }
-
-  Tracker.new(truth, rig.jitter) else panic("the rig is in range")
-}
+import ./tunnel { Rig, true_grid }
 
 fn beams_of(rig: Rig, points: [Point]) -> List<Beam?> {
-  var follower = true_tracker(rig)
+  var follower = Tracker.new(true_grid(rig), rig.jitter) else panic("the rig is in range")
   List.filled_by(points.size, at => follower.place(points[at..])?.beam)
 }
 

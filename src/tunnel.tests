@@ -1,7 +1,9 @@
-// A simulated scanner in a tunnel, for the other tests. It shares no geometry with the program.
+// A simulated scanner in a tunnel, for the other tests. Its points owe nothing to the program's
+// geometry.
 
 import random
 import vectors { Vec3, vec3 }
+import ./grid { Grid, Pose }
 import ./lines { Point }
 import ./scanner { Shape }
 
@@ -27,6 +29,17 @@ pub data Shot { sweep: Int, beam: Int, point: Point }
 pub fn Rig.axes(self) -> [Vec3<F64>; 3] {
   (cos, sin) = (@tilt.to_radians().cos(), @tilt.to_radians().sin())
   [vec3(1.0, 0.0, 0.0), vec3(0.0, cos, sin), vec3(0.0, -sin, cos)]
+}
+
+// What a perfect search would find.
+pub fn true_grid(rig: Rig) -> Grid {
+  Grid {
+    pose: Pose { origin: rig.origin, axes: rig.axes(), shape: rig.shape },
+    first_sweep: rig.first_sweep.to_radians(),
+    sweep_step: rig.sweep_step.to_radians(),
+    first_beam: rig.first_beam.to_radians(),
+    beam_step: rig.beam_step.to_radians(),
+  }
 }
 
 fn Rig.direction(self, sweep: Int, beam: Int) -> Vec3<F64> {
