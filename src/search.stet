@@ -1,0 +1,200 @@
+// Works out a whole scanner from its points.
+//
+// Resection gives its pose and its beam step. Following one beam through the scan then gives the
+// sweep step. With both, every point can be counted to its beam, and a last fit adjusts everything.
+
+import math { pi, tau }
+import ./fit { Dual, Fit, Residual, median, sight }
+import ./grid { Grid, Vector, vector_of }
+import ./lines { Point }
+import ./resection { Pair, Resection, pair_residual, spread }
+
+const sample_count = 4000
+
+// Rounding alone stays below this misfit.
+const rounding_misfit = 0.43
+
+pub data Estimate {
+  grid: Grid,
+  jitter: F64,  // How far points are from their beams besides rounding, as a standard deviation.
+}
+
+// Returns the scanner that measured most of the points, if there seems to be one.
+pub fn find_scanner(points: [Point]) -> Estimate? {
+  var best: Fit? = none
+  for upright in [2, 0, 1] {
+    for rough in resection.rough_answers(points, upright) {
+      found = complete(resection.sharpened(rough, points), points) else continue
+      if found.misfit < rounding_misfit { return Estimate { grid: found.grid, jitter: 0.0 } }
+      if found.misfit < (best?.misfit else F64.max_value()) { best = found }
+    }
+  }
+
+  // The median length of an error in two dimensions is 1.18 standard deviations.
+  Fit { grid: found, misfit } = try best
+  Estimate { grid: found, jitter: (misfit * misfit - 0.38 * 0.38).sqrt() / 1.18 }
+}
+
+// A point, and its position in the scan.
+data Sample { at: Int, point: Vector }
+
+fn complete(known: Resection, points: [Point]) -> Fit? {
+  samples = spread(points.size - 1, sample_count)
+    .filter(at => is_steady(known, points, at))
+    .map(at => Sample { at, point: vector_of(points[at]) })
+  if samples.size < 16 { return none }
+
+  visits = try gates(known.grid, samples)
+    .map(gate => visits_to(gate, known, points))
+    .max_by(each => each.size)
+  (start, drift) = try with_sweeps(known.grid, visits)
+  var found = Fit { grid: start, misfit: F64.max_value() }
+  for _ in 0..2 {
+    found = fit.improve(
+      with_seam(found.grid, start.first_beam, samples, drift),
+      samples,
+      known.reach,
+      8,
+      (guess, sample) => { beam_residual(guess, sample, drift) },
+    )
+  }
+
+  // Any points at all are within about 0.4 steps of some beam.
+  spacing = found.grid.beam_step * known.reach
+  if not (found.misfit < max(0.2 * spacing, rounding_misfit)) { return none }
+
+  // Number the sweeps from where the points begin.
+  skipped = found.grid.sweeps_to(drift.start).round()
+  Fit { ..found, grid: Grid { ..found.grid, first_sweep: found.grid.sweep_angle(skipped) } }
+}
+
+// Whether the next point is a few beams on in the same sweep, which is hardly ever so of a stray.
+fn is_steady(known: Resection, points: [Point], at: Int) -> Bool {
+  pair = Pair { from: vector_of(points[at]), to: vector_of(points[at + 1]) }
+  pair_residual(known.grid, pair, 4.0).length() < max(3.0 * known.misfit, 1.0)
+}
+
+// Chooses a few early points whose beams could be followed. The further one is from the scanner's
+// axis, the better it tells sweeps apart, but the furthest are at the edge of the scanner's range.
+fn gates(known: Grid, samples: [Sample]) -> List<Sample> {
+  early = samples[..samples.size / 4].sorted_by(
+    sample => sight(known.pose, sample.point, 0.0).sweep.radius.value
+  )
+  [50, 70, 90].map(percent => early[early.size * percent / 100])
+}
+
+data Visit { at: Int, bearing: grid.Bearing }
+
+// Lists the times that the scanner passed the gate's beam, starting with the gate itself.
+fn visits_to(gate: Sample, known: Resection, points: [Point]) -> List<Visit> {
+  pose = known.grid.pose
+  first = Visit { at: gate.at, bearing: pose.bearing(gate.point, 0.0) }
+
+  // A wider gate is harder to miss, so only some of the points need looking at.
+  skip = max(known.stride / 16, 1)
+  width = F64(skip + 2) * known.grid.beam_step
+  var visits: List<Visit> = [first], last = first
+  for at in gate.at..points.size - 1 by skip {
+    if at - last.at <= 4 * skip + 4 { continue }
+
+    bearing = pose.bearing(vector_of(points[at]), last.bearing.sweep)
+    apart = (bearing.beam - first.bearing.beam + pi).floor_mod(tau) - pi
+    if apart.abs() < width and is_steady(known, points, at) {
+      last = Visit { at, bearing }
+      visits.push(last)
+    }
+  }
+
+  visits
+}
+
+// Roughly how the sweep angle grows from point to point. It tells a fan's two sides apart.
+data Drift { start: F64, per_point: F64 }
+
+fn Drift.angle_at(self, at: Int) -> F64 { @start + F64(at) * @per_point }
+
+// Completes the grid, with the first visit as its first beam and its first sweep.
+fn with_sweeps(known: Grid, visits: [Visit]) -> (Grid, Drift)? {
+  if visits.size < 2 { return none }
+
+  (first, last) = (visits[0], visits[visits.size - 1])
+  steps = List.filled_by(
+    visits.size - 1,
+    nth => visits[nth + 1].bearing.sweep - visits[nth].bearing.sweep,
+  )
+  usual_step = median(steps)
+
+  // A step is usually one sweep. It's more if the beam was missed, and less if the gate was seen
+  // twice.
+  sweeps = steps.sum(step => {
+    ratio = step / usual_step
+    if 0.25 < ratio < 1.75 { 1.0 } else { ratio.round() }
+  })
+
+  turned = last.bearing.sweep - first.bearing.sweep
+  if not (sweeps >= 1.0 and turned != 0.0 and sweeps.is_finite()) { return none }
+
+  per_point = turned / F64(last.at - first.at)
+  (
+    Grid {
+      ..known,
+      first_sweep: first.bearing.sweep,
+      sweep_step: turned / sweeps,
+      first_beam: first.bearing.beam,
+    },
+    Drift { start: first.bearing.sweep - F64(first.at) * per_point, per_point },
+  )
+}
+
+// Unless the beam step divides the circle, it matters which way around a beam is counted from a
+// known one. This finds the seam between the beams that fit going forward and those that fit going
+// back, and makes it the first beam.
+fn with_seam(known: Grid, gate: F64, samples: [Sample], drift: Drift) -> Grid {
+  step = known.beam_step
+  middle = known.first_beam + step * known.beams_to(gate).round()
+
+  // Each has its angle past the middle beam, and how much worse it fits going forward than back.
+  ballots = samples
+    .map(sample => {
+      beam = sight(known.pose, sample.point, drift.angle_at(sample.at)).beam
+      forward = (beam.angle.value - middle).floor_mod(tau)
+      (
+        forward,
+        miss(forward, step, beam.radius.value) - miss(forward - tau, step, beam.radius.value),
+      )
+    })
+    .sorted_by(((forward, _)) => forward)
+
+  var seam = 0.0, least = F64.max_value(), cost = 0.0, before = 0.0
+  for (forward, extra) in ballots + [(tau, 0.0)] {
+    // If the fits don't say, the seam is best put where the scanner doesn't look.
+    gap = forward - before
+    if cost - 4.0 * gap < least { (least, seam) = (cost - 4.0 * gap, before + gap / 2.0) }
+    cost += extra
+    before = forward
+  }
+
+  Grid { ..known, first_beam: middle + step * ((seam - tau) / step).round() }
+}
+
+// Scores how far an angle is from a whole number of steps, from 0 to 1.
+fn miss(angle: F64, step: F64, radius: F64) -> F64 {
+  length = (angle - step * (angle / step).round()) * radius
+  length * length / (1.0 + length * length)
+}
+
+// Compares a point with the nearest beam.
+fn beam_residual(guess: Grid, sample: Sample, drift: Drift) -> Residual {
+  var seen = sight(guess.pose, sample.point, drift.angle_at(sample.at))
+  beams = guess.beams_to(seen.beam.angle.value)
+  sweeps = guess.sweeps_to(seen.sweep.angle.value)
+
+  // The same, but for whole turns.
+  seen.beam.angle.value = guess.first_beam + beams * guess.beam_step
+
+  beam =
+    Dual.of(:first_beam, guess.first_beam).plus(beams.round(), Dual.of(:beam_step, guess.beam_step))
+  sweep = Dual.of(:first_sweep, guess.first_sweep)
+    .plus(sweeps.round(), Dual.of(:sweep_step, guess.sweep_step))
+  Residual { along: seen.beam.past(beam), across: seen.sweep.past(sweep) }
+}

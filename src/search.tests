@@ -1,0 +1,73 @@
+import random
+import vectors { vec3 }
+import ./scanner { Shape }
+import ./tracker { Tracker }
+import ./tunnel { Rig }
+
+// Returns the share of the points that fit the found scanner's beams snugly.
+fn snug_share(points: [Point]) -> F64 {
+  found = find_scanner(points) else return 0.0
+  var follower = Tracker.new(found.grid, found.jitter) else return 0.0
+  var snug = 0
+  for at in 0..points.size {
+    if follower.place(points[at..]) is some(placed) and follower.is_snug(placed) { snug += 1 }
+  }
+
+  F64(snug) / F64(points.size)
+}
+
+test "the origin and both steps are recovered" {
+  rig = Rig { shape: each(Shape.all), tilt: each(0.0, 4.0), first_sweep: 30.0 }
+  found = find_scanner(rig.points()) else panic("no scanner was found")
+  expect (found.grid.pose.origin - rig.origin).length() < 0.2
+  expect (found.grid.beam_step.to_degrees() - rig.beam_step).abs() < 1e-4
+  expect (found.grid.sweep_step.to_degrees() - rig.sweep_step).abs() < 1e-4
+  expect found.jitter == 0.0
+}
+
+test "every kind of scan is followed" {
+  rig = each(
+    Rig { first_sweep: 0.0, sweep_step: 6.0, origin: vec3(0.0, 0.0, 0.0) },
+    Rig { first_sweep: 170.0, sweep_step: -3.0, first_beam: 90.0, beam_step: -1.0 },
+    Rig { sweeps: 30, sweep_step: 6.0, beams: 428 },
+    Rig { sweeps: 30, sweep_step: 6.0, beams: 360, first_beam: 10.0, beam_step: 1.0 },
+    Rig { shape: :cone, sweeps: 30, first_sweep: -90.0, sweep_step: 6.0, beams: 514 },
+    Rig {
+      shape: :cone,
+      sweeps: 16,
+      first_sweep: -15.0,
+      sweep_step: 2.0,
+      beams: 900,
+      beam_step: 0.4,
+    },
+    Rig { tilt: 90.0 },
+    Rig { tilt: 135.0 },
+    Rig { goes_back_and_forth: true },
+    Rig { missed: 0.3 },
+    Rig { noise: 20.0 },
+    Rig { jitter: 1.0 },
+    Rig { sweeps: 3 },
+    Rig { sweeps: 20, beams: 20, first_beam: -40.0, beam_step: 2.0 },
+    Rig { first_sweep: 80.0, sweep_step: 0.3, first_beam: -10.0, beam_step: 0.2 },
+    Rig { sweeps: 8, first_sweep: 90.0, sweep_step: 0.036, beams: 8000, beam_step: 0.036 },
+  )
+  expect snug_share(rig.points()) > 0.98
+}
+
+// Its last four sweeps have elevations above 90°, which no bearing has.
+test "a cone that leans past the zenith is followed as far as the zenith" {
+  expect snug_share(Rig { shape: :cone, first_sweep: 40.0 }.points()) > 0.92
+}
+
+test "one stray in ten doesn't hide the scanner" {
+  rig = Rig {}
+  expect snug_share(rig.with_strays(rig.points(), 9)) > 0.89
+}
+
+test "points in no order have no scanner" {
+  var points = Rig {}.points(), rng = random.new(1)
+  rng.shuffle(edit points)
+  expect find_scanner(points) is none
+}
+
+test "any points at all can be searched" (points: List<Point>) { _ = find_scanner(points) }
