@@ -3,6 +3,7 @@
 import crc
 import ./frames { Frame }
 import ./lines { Point, Splitter }
+import ./planner { Plan, Planner }
 import ./range_coder { Encoder }
 import ./records { RecordCoder }
 
@@ -52,6 +53,7 @@ fn split_lines(text: [u8], places: lines.Places) -> Batch {
 pub type Packer {
   frames: frames.Writer = frames.Writer.new(),
   records: RecordCoder = RecordCoder.new(),
+  planner: Planner = Planner.new(),
   text_checksum: u32 = 0,
 }
 
@@ -64,11 +66,23 @@ pub fn Packer.pack(edit self, text: [u8]) -> List<u8> {
   places = lines.usual_places(text)
   batch = split_lines(text, places)
   var output = List<u8>(), encoder = Encoder.new(), frame_start = 0, next_point = 0
+  var plan = Plan {}, plan_start = 0
   @records.put_places(edit encoder, places)
   for line in batch.lines {
     pattern = batch.patterns[line.pattern_start..line.pattern_end]
     if line.has_point {
-      @records.put_plain(edit encoder, batch.points[next_point], pattern)
+      if next_point == plan_start + plan.beams.size {
+        plan = @planner.plan(batch.points[next_point..])
+        plan_start = next_point
+        if plan.new_scanner is some(device) { @records.put_scanner(edit encoder, device) }
+      }
+
+      point = batch.points[next_point]
+      match plan.beams[next_point - plan_start] {
+        some(beam) => @records.put_hit(edit encoder, beam, point, pattern)
+        none => @records.put_plain(edit encoder, point, pattern)
+      }
+
       next_point += 1
     } else {
       @records.put_text(edit encoder, pattern)

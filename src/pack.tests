@@ -1,5 +1,7 @@
 import random
 import ./archives { expect_round_trip }
+import ./scanner
+import ./tunnel { Rig, text_of }
 
 type SmallBatch = Int where 1 <= it <= 200
 
@@ -30,4 +32,24 @@ test "a batch ends with a whole line if it can" {
   expect batch_end("ab\ncd\nef", 7) == 6
   expect batch_end("ab\ncd", 7) == 5
   expect batch_end("abcdefgh", 7) == 7
+}
+
+test "a scan comes back, and takes under six bits a point" {
+  points = Rig { shape: each(scanner.Shape.all), first_sweep: 30.0 }.points()
+  expect 8 * expect_round_trip(text_of(points)) < 6 * points.size
+}
+
+test "a scanner carries on from one batch to the next" {
+  text = text_of(Rig {}.points())
+  expect expect_round_trip(text, 100_000) < expect_round_trip(text) + 200
+}
+
+test "strays cost only their own bytes" {
+  rig = Rig {}
+  points = rig.points()
+  mixed = rig.with_strays(points, 50)
+  extra = expect_round_trip(text_of(mixed)) - expect_round_trip(text_of(points))
+
+  // A stray's three steps have 13.5 bits each, and saying that it's a stray takes 7.
+  expect extra < 7 * (mixed.size - points.size)
 }
