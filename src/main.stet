@@ -4,12 +4,15 @@ import cli
 import io
 import ./frames { Damage }
 import ./pack
+import ./records { Record }
+import ./summary
 import ./unpack
 
 // Shrinks a laser scan, written as lines of x, y and z, and restores it exactly.
 type Command =
   | pack(Files)    // turn a scan into an archive
   | unpack(Files)  // turn an archive back into its scan
+  | info(Files)    // check an archive, and describe the scanners that were recovered
 
 data Files {
   input: cli.FileOrDash?,  // what to read, in place of standard input
@@ -32,13 +35,19 @@ fn pack_stream(edit reader: io.Reader, write: fn([u8]) fails io.Error) {
   write(packer.finish())
 }
 
-fn unpack_stream(edit reader: io.Reader, write: fn([u8]) fails io.Error) {
+fn unpack_stream(edit reader: io.Reader, write: fn([u8]) fails io.Error, observe: fn(Record)) {
   var unpacker = unpack.Unpacker.new()
   while not unpacker.is_finished {
     _ = reader.fill(frames.lookahead)
-    size = unpacker.read_frame(reader.buffered(), write)
+    size = unpacker.read_frame(reader.buffered(), write, observe)
     reader.skip(size)
   }
+}
+
+fn describe_stream(edit reader: io.Reader) -> Text {
+  var tally = summary.Summary.new(), text_size = 0
+  unpack_stream(edit reader, text => { text_size += text.size }, record => tally.add(record))
+  tally.report(text_size, reader.position())
 }
 
 // Opens the input, unless writing the output would replace it.
@@ -55,16 +64,16 @@ fn Files.out_path(self) -> Path? { (try @out).path() }
 
 // An output file is only replaced once all of it has been written.
 fn run(command: Command) {
-  match command {
-    :pack(files) => {
-      var reader = files.open()
-      io.save_or_print(files.out_path(), write => pack_stream(edit reader, write))
-    }
-    :unpack(files) => {
-      var reader = files.open()
-      io.save_or_print(files.out_path(), write => unpack_stream(edit reader, write))
-    }
+  files = match command {
+    :pack(named) | :unpack(named) | :info(named) => named
   }
+
+  var reader = files.open()
+  io.save_or_print(files.out_path(), write => match command {
+    :pack(_) => pack_stream(edit reader, write)
+    :unpack(_) => unpack_stream(edit reader, write, _ => {})
+    :info(_) => write(describe_stream(edit reader))
+  })
 }
 
 fn main() -> u8 {

@@ -1,6 +1,7 @@
 // These tests run the real main on a simulated machine.
 import server/scenarios { CommandResult, check_all_or_nothing, run_command }
 import server/scenarios { read_file, read_file_bytes, write_file }
+import ./tunnel { Rig, text_of }
 
 const scan = "X Y Z\n1.000 2.000 3.000\n1.010 -0.000 3.500\n"
 
@@ -50,5 +51,20 @@ test "whatever fails, the output is the old file or the whole new one" with scen
   with_tool(() => {
     _ = pack_scan()
     check_all_or_nothing(each("pack scan.xyz -o kept", "unpack scan.swp -o kept"))
+  })
+}
+
+test "info describes the scanner that was recovered" with scenarios {
+  with_tool(() => {
+    rig = Rig { tilt: 2.0, sweeps: 20, sweep_step: 3.0, missed: 0.0 }
+    text = "X Y Z\n" + text_of(rig.with_strays(rig.points(), 1000))
+    expect run_command("pack -o tunnel.swp", input: text) == CommandResult {}
+    size = (read_file_bytes("tunnel.swp") else panic("pack wrote nothing")).size
+    expect run_command("info tunnel.swp").stdout.lines() == [
+      "scanner at 512345.678 5412345.679 431.500, tilted 2.00°",
+      "  sweeps in elevation by 0.7000°, and turns by 3.0000° between sweeps",
+      "3,000 points on beams, 3 stored plainly, 1 other line",
+      "93,099 bytes packed into {size.with_commas()}, or {(F64(8 * size) / 3003.0).to_fixed(2)} bits a point",
+    ]
   })
 }

@@ -4,7 +4,7 @@ import crc
 import ./frames { Damage }
 import ./lines { Places }
 import ./range_coder { Decoder }
-import ./records { RecordCoder }
+import ./records { Record, RecordCoder }
 
 const output_buffer_size = 1 << 16
 
@@ -19,24 +19,31 @@ pub type Unpacker {
 
 pub fn Unpacker.new() -> Unpacker { Unpacker {} }
 
-// Decodes the frame that `input` begins with, passes its text to `emit` in pieces, and returns the
-// frame's size. `input` has to be all the rest of the archive, or `frames.lookahead` bytes of it.
-pub fn Unpacker.read_frame<E>(edit self, input: [u8], emit: fn([u8]) fails E) -> Size {
+// Decodes the frame that `input` begins with, and returns its size. It passes the text to `emit` in
+// pieces, and each record to `observe`. `input` has to be all the rest of the archive, or
+// `frames.lookahead` bytes of it.
+pub fn Unpacker.read_frame<E>(
+  edit self,
+  input: [u8],
+  emit: fn([u8]) fails E,
+  observe: fn(Record),
+) -> Size {
   claim if succeeds { 0 < result <= input.size }
 
   (frame, size) = @frames.read(input)
   @is_finished = frame.payload.is_empty()
-  if not @is_finished { @read_records(frame.payload, emit) }
+  if not @is_finished { @read_records(frame.payload, emit, observe) }
   if frame.text_checksum != @text_checksum { fail Damage.wrong_text }
   size
 }
 
-fn Unpacker.read_records<E>(edit self, payload: [u8], emit: fn([u8]) fails E) {
+fn Unpacker.read_records<E>(edit self, payload: [u8], emit: fn([u8]) fails E, observe: fn(Record)) {
   var decoder = Decoder.new(payload)
   loop {
     record = @records.get(edit decoder)
     if decoder.has_overrun { fail Damage.bad_record }
 
+    observe(record)
     match record {
       :hit(point) | :plain(point) => lines.join(@records.pattern(), point, @places, edit @output)
       :text => @output.extend(@records.pattern())
