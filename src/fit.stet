@@ -115,11 +115,14 @@ pub fn Residual.length(self) -> F64 {
   if length.is_finite() { length } else { F64.max_value() }
 }
 
-// `misfit` is the median residual, in units. Rounding alone makes it about 0.38.
+// The misfit that rounding alone gives.
+pub const rounding_misfit = 0.38
+
+// `misfit` is the median residual, in units.
 pub data Fit { grid: Grid, misfit: F64 }
 
-// Takes Gauss-Newton steps until they stop helping, and returns the best grid that it saw. `reach`
-// is a typical distance from the scanner.
+// Takes Gauss-Newton steps until what's left to gain is lost in the noise. `reach` is a typical
+// distance from the scanner.
 pub fn improve<T>(
   start: Grid,
   samples: [T],
@@ -129,19 +132,17 @@ pub fn improve<T>(
 ) -> Fit {
   require samples.size > 0
 
-  var current = start, best = Fit { grid: start, misfit: F64.max_value() }, idle_steps = 0
-  for _ in 0..max_steps {
-    residuals = samples.map(sample => residual(current, sample))
-    misfit = median(residuals.map(each => each.length()))
-    idle_steps = if misfit < 0.99 * best.misfit { 0 } else { idle_steps + 1 }
-
-    // A median is a noisy judge, so a later step wins a near tie.
-    if misfit < 1.02 * best.misfit { best = Fit { grid: current, misfit } }
-    if idle_steps == 3 { break }
-    current = adjusted(current, best_change(residuals, misfit), reach)
+  var current = Fit { grid: start, misfit: 0.0 }
+  for step in 0..=max_steps {
+    residuals = samples.map(sample => residual(current.grid, sample))
+    current.misfit = median(residuals.map(each => each.length()))
+    scale = max(current.misfit, rounding_misfit)
+    (change, gain) = best_change(residuals, scale, reach)
+    if step == max_steps or not (gain > 0.1 * scale * scale) { break }
+    current.grid = adjusted(current.grid, change, reach)
   }
 
-  best
+  current
 }
 
 pub fn median(take values: List<F64>) -> F64 {
@@ -152,12 +153,12 @@ pub fn median(take values: List<F64>) -> F64 {
   values[middle]
 }
 
-// Solves the normal equations, where a residual far above the median has almost no weight.
-fn best_change(residuals: [Residual], misfit: F64) -> [F64; parameters] {
+// Solves the normal equations, where a residual far above `scale` has almost no weight. Also
+// returns how much the change should take off the sum of squares.
+fn best_change(residuals: [Residual], scale: F64, reach: F64) -> ([F64; parameters], F64) {
   var rows = [[0.0; parameters + 1]; parameters]
-  scale = 4.0 * max(misfit, 0.3)
   for each in residuals {
-    ratio = each.length() / scale
+    ratio = each.length() / (4.0 * scale)
     if ratio > 30.0 { continue }
 
     weight = 1.0 / (1.0 + ratio * ratio).powi(2)
@@ -169,8 +170,13 @@ fn best_change(residuals: [Residual], misfit: F64) -> [F64; parameters] {
     }
   }
 
-  // This holds still whatever the samples say nothing about.
-  for i in 0..parameters { rows[i][i] = rows[i][i] * (1.0 + 1e-9) + 1e-12 }
+  // This holds still whatever the samples say little about, such as the lean of a single sweep.
+  for i, parameter in Parameter.all {
+    easy_change = if parameter is :shift_x | :shift_y | :shift_z { 0.2 * reach } else { 0.2 }
+    rows[i][i] = rows[i][i] * (1.0 + 1e-9) + (scale / easy_change).powi(2)
+  }
+
+  pulls = rows.map(row => row[parameters])
 
   // The matrix is positive definite, so elimination needs no pivoting.
   for pivot in 0..parameters {
@@ -180,9 +186,13 @@ fn best_change(residuals: [Residual], misfit: F64) -> [F64; parameters] {
     }
   }
 
-  var change = [0.0; parameters]
-  for i in 0..parameters { change[i] = rows[i][parameters] / rows[i][i] }
-  change
+  var change = [0.0; parameters], gain = 0.0
+  for i in 0..parameters {
+    change[i] = rows[i][parameters] / rows[i][i]
+    gain += change[i] * pulls[i]
+  }
+
+  (change, gain)
 }
 
 // The slopes only hold nearby, so a long step is cut short.

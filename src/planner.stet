@@ -4,18 +4,19 @@
 // drifts off as a long scan goes on. So the points are judged a stretch at a time.
 
 import ./lines { Point }
-import ./scanner { Beam, Scanner }
+import ./scanner { Beam, Scanner, unit }
 import ./search
 import ./tracker { Tracker }
 
 const stretch_size = 2048
 
-// Penalties are roughly in bits. A snug point has none.
-const stray_penalty = 8
+// Penalties are roughly the bits that a point takes, beyond those of one that's right on the next
+// beam.
+const jump_penalty = 4
 const switch_penalty = 500
 
 // A search costs as much as packing dozens of stretches, so each that fails doubles the wait.
-const shortest_wait = 4
+const shortest_wait = 1
 const longest_wait = 512
 
 // How to store a stretch of points. Each has a beam, or else is stored plainly.
@@ -57,31 +58,52 @@ pub fn Planner.plan(edit self, points: [Point]) -> Plan {
   Plan { new_scanner, beams: take trial.beams }
 }
 
-// More points give a sharper estimate, but most of them may be from a later station. So this
-// searches fewer and fewer, until it finds a scanner that suits the first stretch.
+// More points give a sharper estimate, but most of them may be junk, or from a later station. So
+// this searches fewer and fewer, until it finds a scanner that suits the first stretch well.
 fn better_trial(points: [Point], to_beat: Int) -> Trial? {
-  var size = points.size
+  var best: Trial? = none, size = points.size
+  plain_penalty = try_tracker(none, points).penalty
   loop {
     if search.find_scanner(points[..size]) is some(found) {
       trial = try_tracker(Tracker.new(found.grid, found.jitter), points)
-      if trial.penalty + switch_penalty < to_beat * 4 / 5 { return trial }
+      if trial.penalty + switch_penalty < (best?.penalty else to_beat) * 4 / 5 { best = trial }
+
+      // Fewer points are no help if these agree on a scanner, and it's the first stretch's.
+      if found.jitter == 0.0 and trial.penalty < plain_penalty / 3 { return best }
     }
 
-    if size <= stretch_size { return none }
-    size /= 4
+    if size <= 2 * stretch_size { return best }
+    size = max(size / 6, 2 * stretch_size)
   }
 }
 
 fn try_tracker(take tracker: Tracker?, points: [Point]) -> Trial {
   size = min(points.size, stretch_size)
-  var beams: List<Beam?> = List.filled(size, none), penalty = stray_penalty * size
-  if edit tracker is some(follower) {
-    for at in 0..size {
-      placed = follower.place(points[at..]) else continue
-      beams[at] = placed.beam
-      penalty -= stray_penalty - min(u64(max(placed.excess, 0) / 16).bit_width(), stray_penalty - 1)
+  var beams: List<Beam?> = List.filled(size, none), penalty = 0
+  for at in 0..size {
+    if edit tracker is some(follower) {
+      expected = follower.next_beam()
+      if follower.place(points[at..]) is some(placed) {
+        beams[at] = placed.beam
+        penalty += correction_penalty(placed.excess) + jump_penalty * Int(placed.beam != expected)
+        continue
+      }
     }
+
+    penalty += step_penalty(points[max(at - 1, 0)], points[at])
   }
 
   Trial { tracker, beams, penalty }
+}
+
+// This begins well below one unit, so that a drifting estimate is noticed early.
+inline fn correction_penalty(excess: Int) -> Int {
+  sixteenths = u64(max(excess, 0) * 16 / unit)
+  sixteenths.bit_width() + (sixteenths / 16).bit_width()
+}
+
+// A plain point pays for two more coordinates than a hit does.
+fn step_penalty(from: Point, to: Point) -> Int {
+  longest = max((to[0] - from[0]).abs(), max((to[1] - from[1]).abs(), (to[2] - from[2]).abs()))
+  2 + 2 * u64(longest).bit_width()
 }

@@ -12,6 +12,12 @@ import ./grid { Grid, Pose, Vector, vector_of }
 import ./lines { Point }
 import ./scanner { Shape }
 
+// Rounding makes patterns of its own, which swamp pairs that are closer than this many units.
+const least_spacing = 20.0
+
+const compass: [Vector; 3] = [vec3(1.0, 0.0, 0.0), vec3(0.0, 1.0, 0.0), vec3(0.0, 0.0, 1.0)]
+
+const fewest_pairs = 16
 const rough_pairs = 200
 const sharp_pairs = 1000
 
@@ -51,63 +57,98 @@ pub fn pair_residual(guess: Grid, pair: Pair, max_steps: F64) -> Residual {
 pub data Resection {
   grid: Grid,
   misfit: F64,
-  reach: F64,       // A typical distance.
-  stride: Int = 1,  // Points that are this far apart in the scan are usually in the same sweep.
+  reach: F64,   // A typical distance.
+  stride: Int,  // Points that are this far apart in the scan are usually in the same sweep.
 }
 
-// Returns a rough answer for each shape of sweep that could be right, the best first. The scanner
-// is supposed to stand roughly along the given axis.
+// Returns a few rough answers that could be right, the best first. The fits start with the scanner
+// standing along the given axis.
 pub fn rough_answers(points: [Point], upright: scanner.Axis) -> List<Resection> {
-  pairs = pairs_of(points, 1, rough_pairs)
-  if pairs.size < 16 { return [] }
+  var stride = 1, pairs = pairs_of(points, stride, rough_pairs)
+  while pairs.size >= fewest_pairs and spacing_of(pairs) < least_spacing and stride < 64 {
+    stride *= 2
+    pairs = pairs_of(points, stride, rough_pairs)
+  }
 
+  if pairs.size < fewest_pairs { return [] }
+
+  axes = [compass[(upright + 1) % 3], compass[(upright + 2) % 3], compass[upright]]
+  answers = starting_origins(pairs).flat_map(origin => {
+    Shape.all.filter_map(shape => rough_answer(Pose { origin, axes, shape }, pairs, stride))
+  })
+
+  var different = List<Resection>()
+  for answer in answers.sorted_by(answer => answer.misfit) {
+    if different.size < 4 and not different.any(other => other.is_like(answer)) {
+      different.push(answer)
+    }
+  }
+
+  different
+}
+
+fn Resection.is_like(self, other: Resection) -> Bool {
+  @grid.pose.shape == other.grid.pose.shape
+    and (@grid.pose.origin - other.grid.pose.origin).length() < 0.2 * @reach
+}
+
+// A scanner is usually near the middle of its points, but far outside if it only looked one way.
+fn starting_origins(pairs: [Pair]) -> List<Vector> {
   middle = vec3(
     median(pairs.map(pair => pair.from.x)),
     median(pairs.map(pair => pair.from.y)),
     median(pairs.map(pair => pair.from.z)),
   )
-  extent = median(pairs.map(pair => (pair.from - middle).length()))
-  spacing = median(pairs.map(pair => (pair.to - pair.from).length()))
 
-  // A scanner is usually in the middle of its points, but not if it only looked one way.
-  compass = [vec3(1.0, 0.0, 0.0), vec3(0.0, 1.0, 0.0), vec3(0.0, 0.0, 1.0)]
-  origins = [middle]
-    + compass.flat_map(way => [middle + way.scale(3.0 * extent), middle - way.scale(3.0 * extent)])
-  axes = [compass[(upright + 1) % 3], compass[(upright + 2) % 3], compass[upright]]
-
-  var answers = List<Resection>()
-  for shape in Shape.all {
-    var best: Resection? = none
-    for origin in origins {
-      answer = rough_answer(Pose { origin, axes, shape }, pairs) else continue
-      if answer.misfit < (best?.misfit else max(0.1 * spacing, 0.5)) { best = answer }
-    }
-
-    if best is some(answer) { answers.push(answer) }
-  }
-
-  answers.sorted_by(answer => answer.misfit)
+  extent = reach_of(pairs, middle)
+  [middle]
+    + compass.flat_map(way => [-5.0, -0.6, 0.6, 5.0].map(far => middle + way.scale(far * extent)))
 }
 
-fn rough_answer(pose: Pose, pairs: [Pair]) -> Resection? {
-  reach = median(pairs.map(pair => (pair.from - pose.origin).length()))
-  beam_step = median(pairs.map(pair => {
-    from = pose.bearing(pair.from, 0.0)
-    (pose.bearing(pair.to, from.sweep).beam - from.beam).abs()
-  }))
+fn spacing_of(pairs: [Pair]) -> F64 { median(pairs.map(pair => (pair.to - pair.from).length())) }
 
-  if not (reach > 0.0 and beam_step > 0.0) { return none }
-  start = Grid { pose, first_sweep: 0.0, sweep_step: 0.0, first_beam: 0.0, beam_step }
-  found = fit.improve(start, pairs, reach, 30, (guess, pair) => pair_residual(guess, pair, 1.0))
-  Resection { grid: found.grid, misfit: found.misfit, reach }
+fn reach_of(pairs: [Pair], origin: Vector) -> F64 {
+  median(pairs.map(pair => (pair.from - origin).length()))
+}
+
+// Supposes that no beams were missed between the points of a pair.
+fn rough_answer(pose: Pose, pairs: [Pair], stride: Int) -> Resection? {
+  angle = median(pairs.map(pair => arc_of(pose, pair).angle.value.abs()))
+  if not (angle > 0.0) { return none }
+
+  start = Grid { pose, first_sweep: 0.0, sweep_step: 0.0, first_beam: 0.0, beam_step: angle }
+  Fit { grid: found, misfit } = fit.improve(
+    start,
+    pairs,
+    reach_of(pairs, pose.origin),
+    30,
+    (guess, pair) => pair_residual(guess, pair, 1.0),
+  )
+
+  // From the level of a flat floor, all its points fit in one direction. So the step has to be
+  // real.
+  step = found.beam_step * median(pairs.map(pair => arc_of(found.pose, pair).radius.value))
+  if not (step > 0.15 * spacing_of(pairs) and misfit < 0.25 * step) { return none }
+
+  Resection {
+    grid: Grid { ..found, beam_step: found.beam_step / F64(stride) },
+    misfit,
+    reach: reach_of(pairs, found.pose.origin),
+    stride,
+  }
+}
+
+fn arc_of(pose: Pose, pair: Pair) -> fit.Arc {
+  from = sight(pose, pair.from, 0.0)
+  from.beam.to(sight(pose, pair.to, from.sweep.angle.value).beam)
 }
 
 // Doubles the stride until many pairs straddle two sweeps, which shows as a worse fit.
 pub fn sharpened(rough: Resection, points: [Point]) -> Resection {
-  var sharp = Resection { ..rough, misfit: F64.max_value() }, stride = 1
-  while stride == 1 or F64(stride) * sharp.grid.beam_step < 0.8 {
+  var sharp = Resection { ..rough, misfit: F64.max_value() }, stride = rough.stride
+  while stride == rough.stride or F64(stride) * sharp.grid.beam_step < 0.8 {
     pairs = pairs_of(points, stride, sharp_pairs)
-    if pairs.size < 16 { break }
+    if pairs.size < fewest_pairs { break }
 
     max_steps = F64(2 * stride + 8)
     found = fit.improve(
@@ -117,7 +158,7 @@ pub fn sharpened(rough: Resection, points: [Point]) -> Resection {
       8,
       (guess, pair) => pair_residual(guess, pair, max_steps),
     )
-    if found.misfit / 1.3 > sharp.misfit { break }
+    if found.misfit / 1.3 > max(sharp.misfit, fit.rounding_misfit) { break }
 
     sharp = Resection { ..sharp, grid: found.grid, misfit: min(found.misfit, sharp.misfit), stride }
     stride *= 2

@@ -4,41 +4,37 @@
 // sweep step. With both, every point can be counted to its beam, and a last fit adjusts everything.
 
 import math { pi, tau }
-import ./fit { Dual, Fit, Residual, median, sight }
+import ./fit { Dual, Fit, Residual, median, rounding_misfit, sight }
 import ./grid { Grid, Vector, vector_of }
 import ./lines { Point }
 import ./resection { Pair, Resection, pair_residual, spread }
 
 const sample_count = 4000
 
-// Rounding alone stays below this misfit.
-const rounding_misfit = 0.43
-
 pub data Estimate {
   grid: Grid,
-  jitter: F64,  // How far points are from their beams besides rounding, as a standard deviation.
+  jitter: F64,    // How far points are from their beams besides rounding, as a standard deviation.
+  evidence: F64,  // The bits that a point is closer to its beam than chance would put it.
 }
 
 // Returns the scanner that measured most of the points, if there seems to be one.
 pub fn find_scanner(points: [Point]) -> Estimate? {
-  var best: Fit? = none
+  var best: Estimate? = none
   for upright in [2, 0, 1] {
     for rough in resection.rough_answers(points, upright) {
       found = complete(resection.sharpened(rough, points), points) else continue
-      if found.misfit < rounding_misfit { return Estimate { grid: found.grid, jitter: 0.0 } }
-      if found.misfit < (best?.misfit else F64.max_value()) { best = found }
+      if found.jitter == 0.0 and found.evidence > 1.0 { return found }
+      if found.evidence > (best?.evidence else -0.1) { best = found }
     }
   }
 
-  // The median length of an error in two dimensions is 1.18 standard deviations.
-  Fit { grid: found, misfit } = try best
-  Estimate { grid: found, jitter: (misfit * misfit - 0.38 * 0.38).sqrt() / 1.18 }
+  best
 }
 
 // A point, and its position in the scan.
 data Sample { at: Int, point: Vector }
 
-fn complete(known: Resection, points: [Point]) -> Fit? {
+fn complete(known: Resection, points: [Point]) -> Estimate? {
   samples = spread(points.size - 1, sample_count)
     .filter(at => is_steady(known, points, at))
     .map(at => Sample { at, point: vector_of(points[at]) })
@@ -59,14 +55,42 @@ fn complete(known: Resection, points: [Point]) -> Fit? {
     )
   }
 
-  // Any points at all are within about 0.4 steps of some beam.
-  spacing = found.grid.beam_step * known.reach
-  if not (found.misfit < max(0.2 * spacing, rounding_misfit)) { return none }
-
-  // Number the sweeps from where the points begin.
-  skipped = found.grid.sweeps_to(drift.start).round()
-  Fit { ..found, grid: Grid { ..found.grid, first_sweep: found.grid.sweep_angle(skipped) } }
+  // The median length of an error in two dimensions is 1.18 standard deviations.
+  Fit { grid: fitted, misfit } = found
+  deviation = max(misfit, rounding_misfit) / 1.18
+  is_exact = misfit < 1.15 * rounding_misfit
+  Estimate {
+    // Number the sweeps from where the points begin.
+    grid: Grid { ..fitted, first_sweep: fitted.sweep_angle(fitted.sweeps_to(drift.start).round()) },
+    jitter: if is_exact { 0.0 } else { (misfit.powi(2) - rounding_misfit.powi(2)).sqrt() / 1.18 },
+    evidence: samples.sum(sample => evidence_of(fitted, sample, drift, deviation))
+      / F64(min(points.size, sample_count)),
+  }
 }
+
+// A small misfit isn't enough, since a grid that's finer than the rounding fits any points at all.
+fn evidence_of(found: Grid, sample: Sample, drift: Drift, deviation: F64) -> F64 {
+  seen = sight(found.pose, sample.point, drift.angle_at(sample.at))
+  residual = beam_residual(found, sample, drift)
+  along =
+    surprise(residual.along.value / deviation, found.beam_step * seen.beam.radius.value / deviation)
+  across = surprise(
+    residual.across.value / deviation,
+    found.sweep_step.abs() * seen.sweep.radius.value / deviation,
+  )
+  along + across
+}
+
+// How many bits likelier a residual is if points lie on beams than if they lie anywhere between
+// them. Both arguments are in standard deviations.
+fn surprise(residual: F64, spacing: F64) -> F64 {
+  if not (spacing > 3.0 and residual.is_finite()) { return 0.0 }
+
+  density = bell(residual) + bell(spacing - residual.abs())
+  (0.1 + 0.9 * spacing * density).log2()
+}
+
+fn bell(deviations: F64) -> F64 { (-0.5 * deviations * deviations).exp() / tau.sqrt() }
 
 // Whether the next point is a few beams on in the same sweep, which is hardly ever so of a stray.
 fn is_steady(known: Resection, points: [Point], at: Int) -> Bool {

@@ -47,6 +47,10 @@ test "every kind of scan is followed" {
     Rig { noise: 20.0 },
     Rig { jitter: 1.0 },
     Rig { sweeps: 3 },
+    // In these two, neighbors are only 3 mm apart, and a flat wall fits many origins nearly as
+    // well.
+    Rig { first_sweep: 88.0, sweep_step: 0.05, beams: 300, first_beam: -5.0, beam_step: 0.05 },
+    Rig { first_sweep: 0.0, sweep_step: 0.1, beams: 300, first_beam: -70.0, beam_step: 0.1 },
     Rig { sweeps: 20, beams: 20, first_beam: -40.0, beam_step: 2.0 },
     Rig { first_sweep: 80.0, sweep_step: 0.3, first_beam: -10.0, beam_step: 0.2 },
     Rig { sweeps: 8, first_sweep: 90.0, sweep_step: 0.036, beams: 8000, beam_step: 0.036 },

@@ -39,6 +39,12 @@ pub fn Tracker.new(estimate: Grid, jitter: F64) -> Tracker? {
 
 pub fn Tracker.scanner(self) -> scanner.Scanner { @head.scanner }
 
+pub fn Tracker.next_beam(self) -> Beam { @beam_after(@last) }
+
+inline fn Tracker.beam_after(self, beam: Beam) -> Beam {
+  Beam { ..beam, index: index_after(beam.index, @heading, @head.scanner.beam_count) }
+}
+
 pub fn Tracker.is_snug(self, placement: Placement) -> Bool { placement.excess <= @slack }
 
 // Places the first of the points, or returns none if it should be stored plainly.
@@ -80,10 +86,9 @@ fn Tracker.are_neighbors(self, a: Beam, b: Beam) -> Bool {
 // Near the axis, sweeps are closer together than rounding can tell. So this takes the first beam
 // that fits snugly, trying the cheapest to code first, and not just the closest.
 fn Tracker.find(edit self, from: Beam, point: Point) -> Placement? {
-  count = @head.scanner.beam_count
-  next = Beam { ..from, index: index_after(from.index, @heading, count) }
-  if @try_beam(next, point) is some(placement) and @is_snug(placement) { return placement }
+  if @try_beam(@beam_after(from), point) is some(next) and @is_snug(next) { return next }
 
+  count = @head.scanner.beam_count
   bearing = @grid.pose.bearing(vector_of(point), @grid.sweep_angle(F64(from.sweep)))
   index = index_after(0, try @grid.beams_to(bearing.beam).round().to_int(0, count), count)
   var best: Placement? = none
