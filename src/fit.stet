@@ -1,6 +1,6 @@
 // Adjusts a Grid to fit some measurements, by least squares that pays little heed to outliers.
 
-import math { pi, tau }
+import math { pi }
 import sorted
 import vectors { Vec3, vec3 }
 import ./grid { Grid, Pose, Vector }
@@ -93,7 +93,7 @@ inline fn from_gradient(value: F64, gradient: Vector, local: Vector) -> Dual {
 // ends.
 pub fn Arc.to(self, end: Arc) -> Arc {
   var angle = end.angle.plus(-1.0, @angle)
-  angle.value -= tau * (angle.value / tau).round()
+  angle.value = grid.shorter_way(angle.value)
 
   (a, b) = (@radius.value, end.radius.value)
   radius = a * b / (a * a + b * b).sqrt()

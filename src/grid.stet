@@ -13,6 +13,9 @@ pub type Vector = Vec3<F64>
 
 pub fn vector_of(point: Point) -> Vector { vec3(F64(point[0]), F64(point[1]), F64(point[2])) }
 
+// Returns the same angle, between -pi and pi.
+pub inline fn shorter_way(angle: F64) -> F64 { angle - tau * (angle / tau).round() }
+
 pub data Pose { origin: Vector, axes: [Vector; 3], shape: Shape }
 
 // Where a point is, as the two angles that would aim a beam at it.
@@ -32,7 +35,7 @@ pub fn Pose.bearing(self, point: Vector, near: F64) -> Bearing {
   if @shape is :cone { return Bearing { beam: azimuth, sweep: elevation } }
 
   half_turns = ((near - azimuth) / pi).round()
-  is_far_side = half_turns.floor_mod(2.0) == 1.0
+  is_far_side = (half_turns / 2.0).floor() != half_turns / 2.0
   Bearing {
     beam: if is_far_side { pi - elevation } else { elevation },
     sweep: azimuth + half_turns * pi,

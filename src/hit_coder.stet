@@ -4,7 +4,6 @@
 // 2. The error in its predicted distance, counted along the ray's main axis.
 // 3. A correction for each of the other two coordinates, to undo rounding. Most are zero.
 
-import ./angles { one }
 import ./lines { Point }
 import ./number_coder { Number, NumberCoder }
 import ./range_coder { Decoder, Encoder, Odds }

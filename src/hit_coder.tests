@@ -1,4 +1,5 @@
 import random
+import ./angles { one }
 
 fn upright_scanner(shape: scanner.Shape) -> Scanner {
   Scanner {

@@ -13,7 +13,10 @@ const stretch_size = 2048
 // Penalties are roughly the bits that a point takes, beyond those of one that's right on the next
 // beam.
 const jump_penalty = 4
-const switch_penalty = 500
+const switch_penalty = 100
+
+// A stretch's penalty has to be above this to be worth a search.
+const tolerable_penalty = 500
 
 // A search costs as much as packing dozens of stretches, so each that fails doubles the wait.
 const shortest_wait = 1
@@ -41,7 +44,7 @@ pub fn Planner.plan(edit self, points: [Point]) -> Plan {
   var trial = try_tracker(@tracker, points), new_scanner: Scanner? = none
   @stretches_left = max(@stretches_left - 1, 0)
   bar = if @stretches_left == 0 { 0 } else { 2 * @accepted_penalty }
-  if trial.penalty > bar + switch_penalty {
+  if trial.penalty > bar + tolerable_penalty {
     if better_trial(points, trial.penalty) is some(better) {
       new_scanner = better.tracker.map(follower => follower.scanner())
       trial = better

@@ -77,6 +77,13 @@ pub fn rough_answers(points: [Point], upright: scanner.Axis) -> List<Resection> 
     Shape.all.filter_map(shape => rough_answer(Pose { origin, axes, shape }, pairs, stride))
   })
 
+  // While the origin was far off, a few sweeps may have let the axis swing around in their plane.
+  restarted = best_few(answers)
+    .filter_map(answer => rough_answer(Pose { ..answer.grid.pose, axes }, pairs, stride))
+  best_few(answers + restarted)
+}
+
+fn best_few(answers: [Resection]) -> List<Resection> {
   var different = List<Resection>()
   for answer in answers.sorted_by(answer => answer.misfit) {
     if different.size < 4 and not different.any(other => other.is_like(answer)) {
@@ -92,17 +99,43 @@ fn Resection.is_like(self, other: Resection) -> Bool {
     and (@grid.pose.origin - other.grid.pose.origin).length() < 0.2 * @reach
 }
 
-// A scanner is usually near the middle of its points, but far outside if it only looked one way.
+// A scanner that looked all around is near the middle of its points. If they're a slice of a
+// tunnel, it's somewhere on the inside of their curve, and if they're a flat patch, it's far off to
+// one side.
 fn starting_origins(pairs: [Pair]) -> List<Vector> {
-  middle = vec3(
-    median(pairs.map(pair => pair.from.x)),
-    median(pairs.map(pair => pair.from.y)),
-    median(pairs.map(pair => pair.from.z)),
-  )
-
+  middle = middle_of(pairs.map(pair => pair.from))
   extent = reach_of(pairs, middle)
-  [middle]
-    + compass.flat_map(way => [-5.0, -0.6, 0.6, 5.0].map(far => middle + way.scale(far * extent)))
+  inward = toward_center(pairs, middle)
+  [0.0, 0.5, 1.0, 1.6, 2.5].map(far => middle + inward.scale(far * extent))
+    + compass.flat_map(way => [-5.0, -0.8, 0.8, 5.0].map(far => middle + way.scale(far * extent)))
+}
+
+// Returns the direction in which the points' curve bends, or zero if they're in a line.
+fn toward_center(pairs: [Pair], middle: Vector) -> Vector {
+  third = pairs.size / 3
+  var centers = List<Vector>()
+  for at in 0..third {
+    center = circumcenter(pairs[at].from, pairs[third + at].from, pairs[2 * third + at].from)
+    if center.is_finite() { centers.push(center) }
+  }
+
+  if centers.is_empty() { Vector.zero() } else { (middle_of(centers) - middle).normalize_or_zero() }
+}
+
+fn middle_of(points: [Vector]) -> Vector {
+  vec3(
+    median(points.map(point => point.x)),
+    median(points.map(point => point.y)),
+    median(points.map(point => point.z)),
+  )
+}
+
+// The center of the circle through three points. It isn't finite if they're in a line.
+fn circumcenter(a: Vector, b: Vector, c: Vector) -> Vector {
+  (u, v) = (b - a, c - a)
+  normal = u.cross(v)
+  a + (v.scale(u.length_squared()) - u.scale(v.length_squared())).cross(normal)
+    .scale(0.5 / normal.length_squared())
 }
 
 fn spacing_of(pairs: [Pair]) -> F64 { median(pairs.map(pair => (pair.to - pair.from).length())) }
@@ -125,10 +158,9 @@ fn rough_answer(pose: Pose, pairs: [Pair], stride: Int) -> Resection? {
     (guess, pair) => pair_residual(guess, pair, 1.0),
   )
 
-  // From the level of a flat floor, all its points fit in one direction. So the step has to be
-  // real.
+  // From the level of a flat floor, all its points fit in one direction, with hardly any step.
   step = found.beam_step * median(pairs.map(pair => arc_of(found.pose, pair).radius.value))
-  if not (step > 0.15 * spacing_of(pairs) and misfit < 0.25 * step) { return none }
+  if not (misfit < 0.25 * step) { return none }
 
   Resection {
     grid: Grid { ..found, beam_step: found.beam_step / F64(stride) },

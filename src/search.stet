@@ -3,7 +3,7 @@
 // Resection gives its pose and its beam step. Following one beam through the scan then gives the
 // sweep step. With both, every point can be counted to its beam, and a last fit adjusts everything.
 
-import math { pi, tau }
+import math { tau }
 import ./fit { Dual, Fit, Residual, median, rounding_misfit, sight }
 import ./grid { Grid, Vector, vector_of }
 import ./lines { Point }
@@ -122,7 +122,7 @@ fn visits_to(gate: Sample, known: Resection, points: [Point]) -> List<Visit> {
     if at - last.at <= 4 * skip + 4 { continue }
 
     bearing = pose.bearing(vector_of(points[at]), last.bearing.sweep)
-    apart = (bearing.beam - first.bearing.beam + pi).floor_mod(tau) - pi
+    apart = grid.shorter_way(bearing.beam - first.bearing.beam)
     if apart.abs() < width and is_steady(known, points, at) {
       last = Visit { at, bearing }
       visits.push(last)

@@ -75,3 +75,11 @@ test "points in no order have no scanner" {
 }
 
 test "any points at all can be searched" (points: List<Point>) { _ = find_scanner(points) }
+
+// An arch looks nearly as regular from several other origins. A batch of a fine scan is such a
+// slice.
+test "a thin slice of the tunnel is followed, whichever way it faces" {
+  facing = 23.0 * F64(each(0..16))
+  rig = Rig { sweeps: 10, first_sweep: facing, sweep_step: 0.2, beams: 750, beam_step: 0.2 }
+  expect snug_share(rig.points()) > 0.98
+}
