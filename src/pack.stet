@@ -6,6 +6,7 @@ import ./lines { Point, Splitter }
 import ./planner { Plan, Planner }
 import ./range_coder { Encoder }
 import ./records { RecordCoder }
+import ./unpack { Unpacker }
 
 // How much text is studied at once. It's some 700,000 points, or dozens of the finest sweeps.
 pub const batch_size = 1 << 24
@@ -54,6 +55,7 @@ pub type Packer {
   frames: frames.Writer = frames.Writer.new(),
   records: RecordCoder = RecordCoder.new(),
   planner: Planner = Planner.new(),
+  checker: Unpacker = Unpacker.new(),
   text_checksum: u32 = 0,
 }
 
@@ -63,6 +65,31 @@ pub fn Packer.new() -> Packer { Packer {} }
 pub fn Packer.pack(edit self, text: [u8]) -> List<u8> {
   require 0 < text.size <= batch_size
 
+  // People delete a scan once it's packed, so a bug has to show up now and not when it's unpacked.
+  output = @encode(text)
+  if not unpacks_to(edit @checker, output, text) { panic("a batch didn't unpack to its own text") }
+  output
+}
+
+fn unpacks_to(edit checker: Unpacker, archive: [u8], text: [u8]) -> Bool {
+  var at = 0, matched = 0, is_same = true
+  while at < archive.size {
+    at += checker.read_frame(
+      archive[at..],
+      piece => {
+        is_same = is_same and text.slice(matched, matched + piece.size) == piece
+        matched += piece.size
+      },
+      _ => {},
+    ) catch _ {
+      return false
+    }
+  }
+
+  is_same and matched == text.size
+}
+
+fn Packer.encode(edit self, text: [u8]) -> List<u8> {
   places = lines.usual_places(text)
   batch = split_lines(text, places)
   var output = List<u8>(), encoder = Encoder.new(), frame_start = 0, next_point = 0

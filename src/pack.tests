@@ -53,3 +53,16 @@ test "strays cost only their own bytes" {
   // A stray's three steps have 13.5 bits each, and saying that it's a stray takes 7.
   expect extra < 7 * (mixed.size - points.size)
 }
+
+test "the packer's own check notices a wrong, missing or extra point" {
+  var packer = Packer.new()
+  archive = packer.encode("1 2 3\n4 5 6\n")
+  (text, is_right) = each(
+    ("1 2 3\n4 5 6\n", true),
+    ("1 2 3\n4 5 7\n", false),
+    ("1 2 3\n", false),
+    ("1 2 3\n4 5 6\n7 8 9\n", false),
+  )
+  var checker = Unpacker.new()
+  expect unpacks_to(edit checker, archive, text) == is_right
+}
