@@ -75,8 +75,8 @@ fn better_trial(points: [Point], to_beat: Int) -> Trial? {
       if found.jitter == 0.0 and trial.penalty < plain_penalty / 3 { return best }
     }
 
-    if size <= 2 * stretch_size { return best }
-    size = max(size / 6, 2 * stretch_size)
+    if size <= stretch_size { return best }
+    size = max(size / 6, stretch_size)
   }
 }
 

@@ -32,3 +32,17 @@ test "a scan is picked up again after a burst of junk" {
 }
 
 test "a few points aren't worth a scanner" { expect plan_all(Rig {}.points()[..40]) == (0, 40) }
+
+test "two short scans in a row are both found" {
+  first = Rig { sweeps: 15, sweep_step: 3.0 }
+  second = Rig {
+    ..first,
+    origin: vec3(0.0, 0.0, 0.0),
+    shape: :cone,
+    first_sweep: -30.0,
+    beam_step: 2.0,
+  }
+
+  (scanners, plain) = plan_all(first.points() + second.points())
+  expect scanners == 2 and plain <= first.points().size - stretch_size
+}

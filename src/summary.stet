@@ -43,8 +43,8 @@ pub fn Summary.report(self, text_size: Int, archive_size: Int) -> Text {
 }
 
 fn describe(device: Scanner, places: Places) -> Text {
-  scale = F64(scanner.unit) * F64(10).powi(places)
-  origin = device.origin.map(position => (F64(position) / scale).to_fixed(places)).join(" ")
+  units = device.origin.map(position => (position + scanner.unit / 2) >> scanner.fine_bits)
+  origin = units.map(count => (F64(count) / F64(10).powi(places)).to_fixed(places)).join(" ")
 
   // The points can't tell a scanner from one that's upside down.
   [x, y, z] = device.axes[2]
