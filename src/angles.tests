@@ -1,3 +1,4 @@
+import crc
 import math { tau }
 
 fn expect_accurate(angle: Angle) {
@@ -21,4 +22,15 @@ test "right angles are exact" {
   expect turn(1 << 62) == Turn { cos: 0, sin: one }
   expect turn(2 << 62) == Turn { cos: -one, sin: 0 }
   expect turn(3 << 62) == Turn { cos: 0, sin: -one }
+}
+
+test "the tables never change, since archives depend on every bit" {
+  var bytes = List<u8>()
+  for step in 0..4096 {
+    Turn { cos, sin } = turn(u64(step) *% 0x9e37_79b9_7f4a_7c15)
+    bytes.put_le64(u64.wrap(cos))
+    bytes.put_le64(u64.wrap(sin))
+  }
+
+  expect crc.crc32(0, bytes) == 3515873834
 }
