@@ -61,6 +61,9 @@ pub fn HitCoder.put(edit self, edit encoder: Encoder, beam: Beam, point: Point) 
 
 // Returns none if the input describes an impossible beam or point.
 pub fn HitCoder.get(edit self, edit decoder: Decoder) -> Point? {
+  // However many hits there are, they use only the memory that the scanner began with.
+  claim never allocates
+
   ray = try @head.ray(try @get_beam(edit decoder))
   forecast = @sweeps.forecast()
   error = @distance_errors[forecast.doubt].get(edit decoder)

@@ -35,7 +35,14 @@ fn pack_stream(edit reader: io.Reader, write: fn([u8]) fails io.Error) {
   write(packer.finish())
 }
 
-fn unpack_stream(edit reader: io.Reader, write: fn([u8]) fails io.Error, observe: fn(Record)) {
+fn unpack_stream(edit reader: io.Reader, write: fn([u8]) fails io.Error) {
+  // No archive can crash it, not even one that was made to.
+  claim never panics
+
+  read_archive(edit reader, write, _ => {})
+}
+
+fn read_archive(edit reader: io.Reader, write: fn([u8]) fails io.Error, observe: fn(Record)) {
   var unpacker = unpack.Unpacker.new()
   while not unpacker.is_finished {
     _ = reader.fill(frames.lookahead)
@@ -46,7 +53,7 @@ fn unpack_stream(edit reader: io.Reader, write: fn([u8]) fails io.Error, observe
 
 fn describe_stream(edit reader: io.Reader) -> Text {
   var tally = summary.Summary.new(), text_size = 0
-  unpack_stream(edit reader, text => { text_size += text.size }, record => tally.add(record))
+  read_archive(edit reader, text => { text_size += text.size }, record => tally.add(record))
   tally.report(text_size, reader.position())
 }
 
@@ -71,7 +78,7 @@ fn run(command: Command) {
   var reader = files.open()
   io.save_or_print(files.out_path(), write => match command {
     :pack(_) => pack_stream(edit reader, write)
-    :unpack(_) => unpack_stream(edit reader, write, _ => {})
+    :unpack(_) => unpack_stream(edit reader, write)
     :info(_) => write(describe_stream(edit reader))
   })
 }

@@ -50,7 +50,9 @@ pub fn NumberCoder.get(edit self, edit decoder: Decoder) -> Number {
   while width < max_width and decoder.get(edit @is_wider[width]) { width += 1 }
 
   var magnitude = 1
-  for _ in 1..width {
+  for known in 1..width {
+    invariant 0 < magnitude < 1 << known
+
     bit = if magnitude < 1 << learned_bits {
       decoder.get(edit @next_bit[width][magnitude])
     } else {

@@ -37,6 +37,8 @@ pub const near_beams = 32
 
 // Returns how many beams lead from one index to another, the shorter way around the circle.
 pub inline fn beams_between(from: BeamIndex, to: BeamIndex, count: BeamCount) -> Int {
+  claim if from < count and to < count { index_after(from, result, count) == to }
+
   step = to - from
   if 2 * step > count { step - count } else if 2 * step <= -count { step + count } else { step }
 }

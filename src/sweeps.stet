@@ -101,19 +101,36 @@ pub fn Sweeps.forecast(self) -> Forecast {
   Forecast { distance: @blend(guesses), doubt: doubt_of(error), before, guesses }
 }
 
-inline fn Sweeps.blend(self, guesses: [Distance; guess_count]) -> Distance {
-  var least: Distance = max_distance
-  for error in @guess_errors { least = min(least, error) }
+fn Sweeps.blend(self, guesses: [Distance; guess_count]) -> Distance {
+  var best = 0
+  for which in 1..guess_count {
+    invariant every other in 0..which { @guess_errors[best] <= @guess_errors[other] }
+
+    if @guess_errors[which] < @guess_errors[best] { best = which }
+  }
 
   var total = 0, weights = 0
   for which, guess in guesses {
-    trust = (least + unit / 8) * 16 / (@guess_errors[which] + unit / 8)
-    weight = trust * trust * trust
+    invariant 0 <= weights <= which * full_weight and 0 <= total <= weights * max_distance
+    invariant which <= best or weights > 0
+
+    weight = weight_of(@guess_errors[which], @guess_errors[best])
     total += weight * guess
     weights += weight
   }
 
   total / weights
+}
+
+const full_weight = 16 * 16 * 16
+
+// Twice the error earns an eighth of the weight.
+inline fn weight_of(error: Distance, least: Distance) -> Int {
+  proved require least <= error
+  claim 0 <= result <= full_weight and (error > least or result == full_weight)
+
+  trust = (least + unit / 8) * 16 / (error + unit / 8)
+  trust * trust * trust
 }
 
 // Takes in the distance that the current beam really had.
