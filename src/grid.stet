@@ -2,7 +2,6 @@
 //
 // Lengths are in a coordinate's units, and angles are in radians.
 
-import arrays
 import math { pi, tau }
 import vectors { Vec3, vec3 }
 import ./angles { Angle, Ratio }
@@ -59,7 +58,7 @@ pub fn Grid.beams_to(self, angle: F64) -> F64 {
 pub fn Grid.scanner(self) -> Scanner? {
   Scanner {
     origin: try origin_of(@pose.origin),
-    axes: arrays.map(@pose.axes, axis => [ratio_of(axis.x), ratio_of(axis.y), ratio_of(axis.z)]),
+    axes: [ratios_of(@pose.axes[0]), ratios_of(@pose.axes[1]), ratios_of(@pose.axes[2])],
     shape: @pose.shape,
     first_sweep: try angle_of(@first_sweep),
     sweep_step: try angle_of(@sweep_step),
@@ -77,6 +76,8 @@ fn origin_of(origin: Vector) -> [Position; 3]? {
 fn position_of(units: F64) -> Position? {
   Position.of(try units.ldexp(scanner.fine_bits).round().to_int())
 }
+
+fn ratios_of(axis: Vector) -> [Ratio; 3] { [ratio_of(axis.x), ratio_of(axis.y), ratio_of(axis.z)] }
 
 // A part of a unit vector can only pass 1 by a rounding error.
 fn ratio_of(part: F64) -> Ratio {

@@ -1,4 +1,3 @@
-import arrays
 import math { tau }
 
 const upright: [[Ratio; 3]; 3] = [[one, 0, 0], [0, one, 0], [0, 0, one]]
@@ -21,6 +20,8 @@ fn ray_of(scanner: Scanner, beam: Beam) -> Ray {
   var head = Head.new(scanner)
   head.ray(beam) else panic("an upright scanner has every ray")
 }
+
+fn rounded(exact: F64) -> Coordinate { exact.round().to_int() else panic("the range is finite") }
 
 test "a ray, worked by hand" {
   // This beam is level, and a quarter turn to the left.
@@ -47,14 +48,11 @@ test "a point that was rounded from a beam is on its ray" (
   }
 
   range = 5.0 + F64(far) / 1000.0
-  point: Point = arrays.map(
-    [
-      10.0 + range * elevation.cos() * azimuth.cos(),
-      20.0 + range * elevation.cos() * azimuth.sin(),
-      30.5 + range * elevation.sin(),
-    ],
-    exact => Coordinate(exact.round().to_int() else panic("the range is finite")),
-  )
+  point: Point = [
+    rounded(10.0 + range * elevation.cos() * azimuth.cos()),
+    rounded(20.0 + range * elevation.cos() * azimuth.sin()),
+    rounded(30.5 + range * elevation.sin()),
+  ]
 
   ray = ray_of(small_scanner(shape), Beam { sweep, index })
   distance = ray.distance_to(point[ray.main.axis]) else panic("the point is in range")

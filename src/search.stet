@@ -11,6 +11,11 @@ import ./resection { Pair, Resection, pair_residual, spread }
 
 const sample_count = 4000
 
+// With this much evidence, there's no need to look further. The lower limit is below zero because
+// beams that are closer than the rounding leave no evidence, and yet they still predict well.
+const ample_evidence = 1.0
+const least_evidence = -0.1
+
 pub data Estimate {
   grid: Grid,
   jitter: F64,    // How far points are from their beams besides rounding, as a standard deviation.
@@ -23,8 +28,8 @@ pub fn find_scanner(points: [Point]) -> Estimate? {
   for upright in [2, 0, 1] {
     for rough in resection.rough_answers(points, upright) {
       found = complete(resection.sharpened(rough, points), points) else continue
-      if found.jitter == 0.0 and found.evidence > 1.0 { return found }
-      if found.evidence > (best?.evidence else -0.1) { best = found }
+      if found.jitter == 0.0 and found.evidence > ample_evidence { return found }
+      if found.evidence > (best?.evidence else least_evidence) { best = found }
     }
   }
 
@@ -51,7 +56,7 @@ fn complete(known: Resection, points: [Point]) -> Estimate? {
       samples,
       known.reach,
       8,
-      (guess, sample) => { beam_residual(guess, sample, drift) },
+      (guess, sample) => beam_residual(guess, sample, drift),
     )
   }
 
@@ -213,7 +218,7 @@ fn beam_residual(guess: Grid, sample: Sample, drift: Drift) -> Residual {
   beams = guess.beams_to(seen.beam.angle.value)
   sweeps = guess.sweeps_to(seen.sweep.angle.value)
 
-  // The same, but for whole turns.
+  // Take off any whole turns, so that the angle is counted from the first beam.
   seen.beam.angle.value = guess.first_beam + beams * guess.beam_step
 
   beam =
