@@ -21,4 +21,5 @@
 - Memory is set aside for two sweeps of a full turn, even if the scanner covered less. A turn may have up to 2^20 beams, and finer scans are stored plainly.
 - It takes at least two sweeps to find a scanner. Where a station changes, a few thousand points may be stored plainly.
 - What `info` prints is an estimate. It may be far from the real scanner if the points are closer together than a unit, or only cover a small flat patch.
-- `-o` replaces an existing file, but never the input. On standard output, `unpack` prints the frames before a damaged one, and then fails.
+- `-o` replaces an existing file, but never the input, whether that's named or comes by `< file`. Behind a pipe or `<>`, it can't tell which file the input is.
+- On standard output, `unpack` prints the frames before a damaged one, and then fails.

@@ -60,11 +60,16 @@ fn describe_stream(edit reader: io.Reader) -> Text {
 // Opens the input, unless writing the output would replace it.
 fn Files.open(self) -> io.Reader {
   input = if @input is some(named) { named.path() } else { none }
-  if input is some(from) and @out_path() is some(to) and io.is_same_file(from, to) {
-    fail OutputIsInput {}
-  }
-
+  if @out_path() is some(out) and is_input(out, input) { fail OutputIsInput {} }
   io.reader_or_stdin(input)
+}
+
+// With no named input, the shell may still have opened `out` as standard input.
+fn is_input(out: Path, input: Path?) -> Bool {
+  if input is some(named) { return io.is_same_file(named, out) }
+
+  :ok(redirected) = Stdin.stat_file() else return false
+  io.stat(out) is some(existing) and existing.is_same_file(redirected)
 }
 
 fn Files.out_path(self) -> Path? { (try @out).path() }

@@ -29,6 +29,26 @@ cmp scan.xyz out
 expect_exit 1 "$PROGRAM" unpack scan.xyz
 expect_text err "isn't a sweep archive"
 
+# -o never replaces the input, by whatever name or route the input arrives.
+cp scan.swp original.swp
+ln scan.swp hard.swp
+ln -s scan.swp soft.swp
+for command in pack unpack info; do
+  for name in scan.swp hard.swp soft.swp; do
+    for input in '' - scan.swp /dev/stdin; do
+      expect_exit 2 "$PROGRAM" $command $input -o $name < scan.swp
+      expect_text err 'the output would replace the input'
+      cmp original.swp $name
+    done
+  done
+done
+
+# A file that only has the same bytes isn't the input, and nor is a new one.
+for name in original.swp new.xyz; do
+  expect_exit 0 "$PROGRAM" unpack -o $name < scan.swp
+  cmp scan.xyz $name
+done
+
 expect_exit 2 "$PROGRAM" pack missing
 expect_text err 'no such file or folder'
 
