@@ -1,0 +1,138 @@
+// Pins the archive's format in the corners that no small scan reaches: up to a million beams, huge
+// coordinates and distances, every kind of jump, and all sizes of error.
+//
+// The records are made up with integers alone, so the archive is always the one that the first
+// release would have written. Its checksum stands in for a stored copy.
+
+import crc
+import random { Rng }
+import ./angles { Turn, times }
+import ./archives { unpack_all }
+import ./frames { Frame }
+import ./lines { Places, Point }
+import ./range_coder { Encoder }
+import ./records { RecordCoder }
+import ./scanner { Beam, Head, Scanner, Shape, index_after, max_beams, max_distance, unit }
+
+// Returns a number of up to `bits` bits, with either sign.
+fn signed(edit rng: Rng, bits: Int) -> Int { rng.between(-(1 << bits), 1 << bits) }
+
+fn any_angle(edit rng: Rng) -> angles.Angle { u64(rng.below(1 << 62)) << 2 }
+
+fn any_scanner(edit rng: Rng, beam_count: scanner.BeamCount) -> Scanner {
+  Turn { cos, sin } = angles.turn(any_angle(edit rng))
+  roll = angles.turn(any_angle(edit rng))
+  origin_bits = rng.below(57)
+  beam_step = u64.max_value() / u64(beam_count)
+  Scanner {
+    origin: [
+      signed(edit rng, origin_bits),
+      signed(edit rng, origin_bits),
+      signed(edit rng, origin_bits),
+    ],
+    axes: [
+      [cos, sin, 0],
+      [-times(sin, roll.cos), times(cos, roll.cos), roll.sin],
+      [times(sin, roll.sin), -times(cos, roll.sin), roll.cos],
+    ],
+    shape: Shape.all[rng.below(2)],
+    first_sweep: any_angle(edit rng),
+    sweep_step: beam_step *% u64.wrap(signed(edit rng, 1)) +% (any_angle(edit rng) >> 24),
+    first_beam: any_angle(edit rng),
+    beam_step,
+    beam_count,
+  }
+}
+
+// A few sweeps over a window of beams, which may straddle the first beam of the circle.
+fn any_beams(edit rng: Rng, count: scanner.BeamCount) -> List<Beam> {
+  first = if rng.below(2) == 0 { -40 } else { rng.below(count) }
+  goes_back = rng.below(3) == 0
+  var beams = List<Beam>(), sweep = signed(edit rng, rng.below(31))
+  for pass in 0..6 {
+    var at = 0
+    while at < 100 {
+      step = if goes_back and pass % 2 == 1 { 99 - at } else { at }
+      beams.push(Beam { sweep: i32(sweep), index: index_after(0, first + step, count) })
+      at += if rng.below(20) == 0 { rng.below(36) } else { 1 }
+    }
+
+    sweep += if rng.below(4) == 0 { signed(edit rng, 10) } else { 1 }
+  }
+
+  beams
+}
+
+// Returns a point that's close to the beam, unless it would be out of range.
+fn point_near(edit rng: Rng, edit head: Head, beam: Beam, distance: scanner.Distance) -> Point? {
+  ray = try head.ray(beam)
+  var point: Point = [0; 3]
+  point[ray.main.axis] = try lines.Coordinate.of(ray.main.guess(distance).nearest)
+  for side in ray.sides {
+    off = if rng.below(30) == 0 { signed(edit rng, rng.below(40)) } else { 0 }
+    point[side.axis] = try lines.Coordinate.of(side.guess(distance).nearest + off)
+  }
+
+  if ray.distance_to(point[ray.main.axis]) is none { none } else { point }
+}
+
+fn any_pattern(edit rng: Rng) -> List<u8> {
+  letter = u8(rng.below(26)) + 'a'
+  concat([[letter, ',', letter, '\t', 'a', ' '], rng.bytes(rng.below(100))])
+}
+
+// Returns a frame's payload, and the text that it stands for.
+fn any_station(edit rng: Rng, edit coder: RecordCoder, device: Scanner) -> (List<u8>, List<u8>) {
+  var encoder = Encoder.new(), text = List<u8>(), head = Head.new(device)
+  var pattern = any_pattern(edit rng)
+  places = Places(rng.below(10))
+  coder.put_places(edit encoder, places)
+  coder.put_scanner(edit encoder, device)
+
+  range = max_distance >> rng.below(32)
+  slope = signed(edit rng, rng.below(20))
+  noise_bits = rng.below(u64(range).bit_width())
+  for beam in any_beams(edit rng, device.beam_count) {
+    if rng.below(100) == 0 {
+      pattern = any_pattern(edit rng)
+      line = rng.bytes(rng.below(100))
+      coder.put_text(edit encoder, line)
+      text.extend(line)
+    }
+
+    wall = range - unit + slope * (beam.index % 64 + beam.sweep % 8)
+    distance = (wall + signed(edit rng, noise_bits)).clamp(0, max_distance)
+    point = point_near(edit rng, edit head, beam, distance) else continue
+    if rng.below(50) == 0 {
+      coder.put_plain(edit encoder, point, pattern)
+    } else {
+      coder.put_hit(edit encoder, beam, point, pattern)
+    }
+
+    lines.join(pattern, point, places, edit text)
+  }
+
+  coder.put_end_of_frame(edit encoder)
+  (encoder.finish(), text)
+}
+
+// If this fails, archives that people already have can't be read. Don't change the checksums.
+test "every kind of record is written and read as the first release did" {
+  var rng = random.new(1), coder = RecordCoder.new(), writer = frames.Writer.new()
+  var archive = List<u8>(), text = List<u8>(), text_checksum = u32(0)
+  for count in [1, 2, 3, 64, 65, 66, 100, 360, 1001, 10_000, 40_000, 360_000, max_beams] {
+    for _ in 0..8 {
+      (payload, piece) = any_station(edit rng, edit coder, any_scanner(edit rng, count))
+      text.extend(piece)
+      text_checksum = crc.crc32(text_checksum, piece)
+      writer.write(Frame { payload, text_checksum }, edit archive)
+    }
+  }
+
+  writer.write(Frame { payload: [], text_checksum }, edit archive)
+
+  // A CRC of the whole would be blind, since each frame ends with its own.
+  expect (archive.size, crc.crc32(0, archive.reversed())) == (134_784, 3098923040)
+  expect (text.size, text_checksum) == (3_639_452, 1757811029)
+  expect unpack_all(archive) == text
+}
