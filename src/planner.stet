@@ -68,7 +68,7 @@ fn better_trial(points: [Point], to_beat: Int) -> Trial? {
   plain_penalty = try_tracker(none, points).penalty
   loop {
     if search.find_scanner(points[..size]) is some(found) {
-      trial = try_tracker(Tracker.new(found.grid, found.jitter), points)
+      trial = try_tracker(Tracker.new(found.grid, found.jitter, found.reach), points)
       if trial.penalty + switch_penalty < (best?.penalty else to_beat) * 4 / 5 { best = trial }
 
       // Fewer points are no help if these agree on a scanner, and it's the first stretch's.

@@ -46,3 +46,29 @@ test "two short scans in a row are both found" {
   (scanners, plain) = plan_all(first.points() + second.points())
   expect scanners == 2 and plain <= first.points().size - stretch_size
 }
+
+fn beams_of(points: [Point]) -> List<Beam?> {
+  var planner = Planner.new(), beams = List<Beam?>()
+  while beams.size < points.size { beams.extend(planner.plan(points[beams.size..]).beams) }
+  beams
+}
+
+// These are the hard strays. Each is next to the beam that's expected, so no witness is asked for.
+test "a point between the beams is stored plainly, even if the beams wander" {
+  rig = each(Rig {}, Rig { wobble: 8.0 }, Rig { wobble: 60.0 }, Rig { jitter: 1.0 })
+  between = Rig {
+    first_sweep: rig.first_sweep + rig.sweep_step / 2.0,
+    first_beam: rig.first_beam + rig.beam_step / 2.0,
+    missed: 0.0,
+  }.points()
+
+  var points = Rig { ..rig, missed: 0.0 }.points()
+  for at in 0..points.size by 50 { points[at] = between[at] }
+  for at, beam in beams_of(points) { expect (beam is none) == (at % 50 == 0) }
+}
+
+test "strays leave the other points their beams, even if the beams wander" {
+  rig = each(Rig { wobble: 60.0 }, Rig { wobble: 120.0 }, Rig { jitter: 1.0 })
+  beams = beams_of(rig.with_strays(rig.points(), 20))
+  for at in 0..beams.size - 1 { expect (beams[at] is none) == (at % 21 == 20) }
+}

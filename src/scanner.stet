@@ -54,6 +54,7 @@ data Circle { center: Ratio, first: Int where -2 * one <= it <= 2 * one, second:
 
 // A scanner that's turned to one sweep, so that its beams are quick to work out.
 pub type Head { pub readonly scanner: Scanner, sweep: i32, circle: [Circle; 3] }
+  claim @circle == @scanner.circle(@sweep)
 
 pub fn Head.new(scanner: Scanner) -> Head { Head { scanner, sweep: 0, circle: scanner.circle(0) } }
 
@@ -81,19 +82,28 @@ fn Scanner.circle(self, sweep: i32) -> [Circle; 3] {
 }
 
 // Returns none if the scanner's axes are so far from square that the beam has no direction.
+pub fn Scanner.ray(self, beam: Beam) -> Ray? { @ray_on(@circle(beam.sweep), beam.index) }
+
 pub inline fn Head.ray(edit self, beam: Beam) -> Ray? {
+  // The beams that came before make no difference.
+  claim result == @scanner.ray(beam) and @scanner == old @scanner
+
   if beam.sweep != @sweep {
     @sweep = beam.sweep
     @circle = @scanner.circle(beam.sweep)
   }
 
-  Turn { cos, sin } = angles.turn(@scanner.first_beam +% u64(beam.index) *% @scanner.beam_step)
+  @scanner.ray_on(@circle, beam.index)
+}
+
+inline fn Scanner.ray_on(self, circle: [Circle; 3], index: BeamIndex) -> Ray? {
+  Turn { cos, sin } = angles.turn(@first_beam +% u64(index) *% @beam_step)
   var direction = [0; 3]
-  for axis, Circle { center, first, second } in @circle {
+  for axis, Circle { center, first, second } in circle {
     direction[axis] = center + Int((i128(cos) * first + i128(sin) * second) >> ratio_bits)
   }
 
-  Ray.new(@scanner.origin, direction)
+  Ray.new(@origin, direction)
 }
 
 pub type Axis = Int where 0 <= it < 3
@@ -104,7 +114,11 @@ pub data Course { axis: Axis, start: Position, stride: Stride }
 
 // The main axis is the one that the ray runs most nearly along. A point's coordinate on it tells
 // its distance, and that tells its two side coordinates, except for rounding.
-pub data Ray { main: Course, sides: [Course; 2] } where main.stride.abs() >= one / 2
+pub data Ray { main: Course, sides: [Course; 2] }
+  where main.stride.abs() >= max(one / 2, max(sides[0].stride.abs(), sides[1].stride.abs()))
+    and main.axis != sides[0].axis
+    and main.axis != sides[1].axis
+    and sides[0].axis != sides[1].axis
 
 inline fn Ray.new(origin: [Position; 3], direction: [Int; 3]) -> Ray? {
   [x, y, z] = [
@@ -143,6 +157,11 @@ pub data Guess {
   lean: Int where -unit / 2 <= it < unit / 2,
 }
 
+// How far a coordinate is from the exact position, in 256ths of a unit.
+pub spec fn Guess.miss(self, actual: Coordinate) -> Int {
+  (actual * unit - (@nearest * unit + @lean)).abs()
+}
+
 // An error is positive on the side that the guess leans to, where it's likelier.
 pub inline fn Guess.error(self, actual: Coordinate) -> Int {
   claim @corrected(result) == actual
@@ -159,6 +178,8 @@ pub inline fn Guess.corrected(self, error: Int) -> Coordinate? {
 // Returns how much further the point is from the ray than rounding could explain, in 256ths of a
 // unit. It's zero or less for a point that was rounded from the ray.
 pub inline fn Ray.excess(self, point: Point, distance: Distance) -> Int {
+  claim every side in @sides { side.guess(distance).miss(point[side.axis]) <= result + unit }
+
   var excess = -unit
   for side in @sides {
     guess = side.guess(distance)

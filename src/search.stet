@@ -19,6 +19,7 @@ const least_evidence = -0.1
 pub data Estimate {
   grid: Grid,
   jitter: F64,    // How far points are from their beams besides rounding, as a standard deviation.
+  reach: F64,     // The typical distance, at which that was measured.
   evidence: F64,  // The bits that a point is closer to its beam than chance would put it.
 }
 
@@ -68,6 +69,7 @@ fn complete(known: Resection, points: [Point]) -> Estimate? {
     // Number the sweeps from where the points begin.
     grid: Grid { ..fitted, first_sweep: fitted.sweep_angle(fitted.sweeps_to(drift.start).round()) },
     jitter: if is_exact { 0.0 } else { (misfit.powi(2) - rounding_misfit.powi(2)).sqrt() / 1.18 },
+    reach: known.reach,
     evidence: samples.sum(sample => evidence_of(fitted, sample, drift, deviation))
       / F64(min(points.size, sample_count)),
   }

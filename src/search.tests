@@ -7,7 +7,7 @@ import ./tunnel { Rig }
 // Returns the share of the points that fit the found scanner's beams snugly.
 fn snug_share(points: [Point]) -> F64 {
   found = find_scanner(points) else return 0.0
-  var follower = Tracker.new(found.grid, found.jitter) else return 0.0
+  var follower = Tracker.new(found.grid, found.jitter, found.reach) else return 0.0
   var snug = 0
   for at in 0..points.size {
     if follower.place(points[at..]) is some(placed) and follower.is_snug(placed) { snug += 1 }

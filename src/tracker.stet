@@ -4,13 +4,14 @@
 
 import ./grid { Grid, vector_of }
 import ./lines { Point }
-import ./scanner { Beam, Head, beams_between, index_after, near_beams, unit }
+import ./scanner { Beam, Distance, Head, Scanner, beams_between, index_after, near_beams, unit }
 
 // How many of the following points may confirm a jump.
 const witnesses = 4
 
 pub data Placement {
   beam: Beam,
+  distance: Distance,
   excess: Int,  // As in `Ray.excess`.
 }
 
@@ -20,24 +21,42 @@ pub type Tracker {
   last: Beam = Beam { sweep: 0, index: 0 },
   heading: Int = 1,
 
-  // A point fits its beam snugly if its excess is within the slack. Past the tolerance, it's too
-  // far.
-  slack: Int,
-  tolerance: Int,
+  // How far the beams wander, as a standard deviation, and the distance at which they do.
+  wander: Distance,
+  reach: Distance,
 }
 
-// `jitter` is how far the scanner's beams wander, in units, as a standard deviation.
-pub fn Tracker.new(estimate: Grid, jitter: F64) -> Tracker? {
-  wander = try (jitter * F64(unit)).to_int(0, scanner.max_distance)
+// `jitter` and `reach` are in units, as in `search.Estimate`.
+pub fn Tracker.new(estimate: Grid, jitter: F64, reach: F64) -> Tracker? {
   Tracker {
     grid: estimate,
     head: Head.new(try estimate.scanner()),
-    slack: unit / 16 + 3 * wander,
-    tolerance: 2 * unit + 16 * wander,
+    wander: try (jitter * F64(unit)).to_int(0, scanner.max_distance),
+    reach: (reach * F64(unit)).to_int_clamped(0, scanner.max_distance),
   }
 }
 
-pub fn Tracker.scanner(self) -> scanner.Scanner { @head.scanner }
+// A point whose excess is past this is too far from its beam. An error in an angle moves a distant
+// point further. The estimate may be poor, so it can only widen the tolerance so far.
+inline fn Tracker.tolerance(self, distance: Distance) -> Int {
+  if @wander == 0 { return 2 * unit }
+
+  wander = i128(@wander) * max(distance, @reach) / max(@reach, 1)
+  2 * unit + Int(min(6 * wander, distance / 256))
+}
+
+// Whether both side coordinates are close to the ray, whatever is thought of the beams' wander:
+// within one unit for rounding, two more, and a 256th of the distance, which is 0.22°.
+pub spec fn is_near(device: Scanner, beam: Beam, point: Point) -> Bool {
+  beam.index < device.beam_count
+    and device.ray(beam) is some(ray)
+    and ray.distance_to(point[ray.main.axis]) is some(distance)
+    and every side in ray.sides {
+      side.guess(distance).miss(point[side.axis]) <= 3 * unit + distance / 256
+    }
+}
+
+pub fn Tracker.scanner(self) -> Scanner { @head.scanner }
 
 pub fn Tracker.next_beam(self) -> Beam { @beam_after(@last) }
 
@@ -45,12 +64,18 @@ inline fn Tracker.beam_after(self, beam: Beam) -> Beam {
   Beam { ..beam, index: index_after(beam.index, @heading, @head.scanner.beam_count) }
 }
 
-pub fn Tracker.is_snug(self, placement: Placement) -> Bool { placement.excess <= @slack }
+pub fn Tracker.is_snug(self, placement: Placement) -> Bool {
+  placement.excess <= unit / 16 + 3 * @wander
+}
 
 // Places the first of the points, or returns none if it should be stored plainly.
 pub fn Tracker.place(edit self, points: [Point]) -> Placement? {
   require points.size > 0
-  claim if result is some(placed) { placed.excess <= @tolerance }
+  claim if result is some(placed) { placed.excess <= @tolerance(placed.distance) }
+
+  // A point that's far from every beam is never placed.
+  claim if result is some(placed) { is_near(@scanner(), placed.beam, points[0]) }
+  claim @scanner() == (old self).scanner()
 
   // A point that isn't placed has no say in where the next is looked for.
   claim if result is none { @last == old @last and @heading == old @heading }
@@ -86,6 +111,9 @@ fn Tracker.are_neighbors(self, a: Beam, b: Beam) -> Bool {
 // Near the axis, sweeps are closer together than rounding can tell. So this takes the first beam
 // that fits snugly, trying the cheapest to code first, and not just the closest.
 fn Tracker.find(edit self, from: Beam, point: Point) -> Placement? {
+  claim if result is some(placed) { @accepts(placed, point) }
+  claim @head.scanner == old @head.scanner
+
   if @try_beam(@beam_after(from), point) is some(next) and @is_snug(next) { return next }
 
   count = @head.scanner.beam_count
@@ -93,6 +121,9 @@ fn Tracker.find(edit self, from: Beam, point: Point) -> Placement? {
   index = index_after(0, try @grid.beams_to(bearing.beam).round().to_int(0, count), count)
   var best: Placement? = none
   for step in [0, 1, -1] {
+    invariant @head.scanner == old @head.scanner
+    invariant if best is some(placed) { @accepts(placed, point) }
+
     sweep = i32.of(Int(from.sweep) + step) else continue
     placement = @try_beam(Beam { sweep, index }, point) else continue
     if @is_snug(placement) { return placement }
@@ -104,12 +135,20 @@ fn Tracker.find(edit self, from: Beam, point: Point) -> Placement? {
   @try_beam(Beam { sweep, index }, point)
 }
 
+spec fn Tracker.accepts(self, placed: Placement, point: Point) -> Bool {
+  placed.excess <= @tolerance(placed.distance) and is_near(@scanner(), placed.beam, point)
+}
+
 inline fn Tracker.try_beam(edit self, beam: Beam, point: Point) -> Placement? {
+  proved require beam.index < @head.scanner.beam_count
+  claim if result is some(placed) { @accepts(placed, point) }
+  claim @head.scanner == old @head.scanner
+
   ray = try @head.ray(beam)
   distance = try ray.distance_to(point[ray.main.axis])
   excess = ray.excess(point, distance)
 
   // Some programs write the origin for a missed beam. It's on every beam, but it isn't a hit.
-  if excess > @tolerance or distance < 2 * @tolerance { return none }
-  Placement { beam, excess }
+  if excess > @tolerance(distance) or distance < 4 * unit + 6 * @wander { return none }
+  Placement { beam, distance, excess }
 }

@@ -2,7 +2,7 @@ import vectors
 import ./tunnel { Rig, true_grid }
 
 fn beams_of(rig: Rig, points: [Point]) -> List<Beam?> {
-  var follower = Tracker.new(true_grid(rig), rig.jitter) else panic("the rig is in range")
+  var follower = Tracker.new(true_grid(rig), rig.jitter, 3000.0) else panic("the rig is in range")
   List.filled_by(points.size, at => follower.place(points[at..])?.beam)
 }
 
@@ -47,4 +47,20 @@ test "a point is too far once it's more than two units outside its rounding" {
   expect beams_of(rig, [[2, 3000, -2]]) == [Beam { sweep: 0, index: 0 }]
   expect beams_of(rig, [[3, 3000, 0]]) == [none]
   expect beams_of(rig, [[0, 0, 0]]) == [none]
+}
+
+test "wander widens the tolerance by six deviations, more with distance, and never past 0.22°" {
+  (jitter, distance, furthest) = each((1.0, 2500, 8), (1.0, 9000, 20), (100.0, 2560, 12))
+  rig = Rig {
+    shape: :cone,
+    first_sweep: 0.0,
+    sweep_step: 5.0,
+    first_beam: 90.0,
+    beam_step: 5.0,
+    origin: vectors.vec3(0.0, 0.0, 0.0),
+    jitter,
+  }
+
+  expect beams_of(rig, [[furthest, distance, 0]]) == [Beam { sweep: 0, index: 0 }]
+  expect beams_of(rig, [[furthest + 1, distance, 0]]) == [none]
 }

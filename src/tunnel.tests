@@ -21,6 +21,7 @@ pub data Rig {
   goes_back_and_forth: Bool = false,
   noise: F64 = 1.5,   // in each distance
   jitter: F64 = 0.0,  // in each coordinate
+  wobble: F64 = 0.0,  // in each angle, in arc seconds
   missed: F64 = 0.02,
 }
 
@@ -42,9 +43,9 @@ pub fn true_grid(rig: Rig) -> Grid {
   }
 }
 
-fn Rig.direction(self, sweep: Int, beam: Int) -> Vec3<F64> {
-  slow = (@first_sweep + F64(sweep) * @sweep_step).to_radians()
-  fast = (@first_beam + F64(beam) * @beam_step).to_radians()
+fn Rig.direction(self, sweep: Int, beam: Int, edit shake: random.Rng) -> Vec3<F64> {
+  slow = (@first_sweep + F64(sweep) * @sweep_step + @wobble / 3600.0 * shake.normal()).to_radians()
+  fast = (@first_beam + F64(beam) * @beam_step + @wobble / 3600.0 * shake.normal()).to_radians()
   (azimuth, elevation) = if @shape is :fan { (slow, fast) } else { (fast, slow) }
   [ahead, left, up] = @axes()
   level = ahead.scale(azimuth.cos()) + left.scale(azimuth.sin())
@@ -64,11 +65,11 @@ fn distance_to_wall(direction: Vec3<F64>) -> F64? {
 }
 
 pub fn Rig.shots(self) -> List<Shot> {
-  var rng = random.new(1), shots = List<Shot>()
+  var rng = random.new(1), shake = random.new(3), shots = List<Shot>()
   for sweep in 0..@sweeps {
     for count in 0..@beams {
       beam = if @goes_back_and_forth and sweep % 2 == 1 { @beams - 1 - count } else { count }
-      direction = @direction(sweep, beam)
+      direction = @direction(sweep, beam, edit shake)
       distance = distance_to_wall(direction) else continue
       if rng.chance(@missed) { continue }
 
