@@ -5,7 +5,7 @@
 
 import ./lines { Point }
 import ./scanner { Beam, Scanner, unit }
-import ./search
+import ./search { attempts_made }
 import ./tracker { Tracker }
 
 const stretch_size = 2048
@@ -22,57 +22,108 @@ const tolerable_penalty = 500
 const shortest_wait = 1
 const longest_wait = 512
 
+// Searches are also paid for, in credits, so that no input can keep the packer searching. The limit
+// is what one search may spend if it tries everything.
+const attempt_price = 16
+const max_credits = 75 * attempt_price
+
+// What a stretch earns. One that a scanner serves has saved enough to pay for finding the next.
+const served_earnings = 4 * attempt_price
+const unserved_earnings = 2
+const refining_earnings = 1
+
 // How to store a stretch of points. Each has a beam, or else is stored plainly.
 pub data Plan { new_scanner: Scanner? = none, beams: List<Beam?> = [] }
 
 // How well a tracker did on a stretch, and the state that it ended in.
 data Trial { tracker: Tracker?, beams: List<Beam?>, penalty: Int }
 
-pub type Planner {
-  tracker: Tracker? = none,
-  wait: Int = shortest_wait,
+type Credits = Int where 0 <= it <= max_credits
+
+// Paces the searches that have one purpose.
+type Pacer {
+  credits: Credits,
+  wait: Int where shortest_wait <= it <= longest_wait = shortest_wait,
   stretches_left: Size = 0,
   accepted_penalty: Int = 0,  // What the last search couldn't improve on.
 }
 
+// A scanner whose beams wander always seems to need refining. That's paced apart from finding one,
+// so that it can't hold up the search for the next station.
+pub type Planner {
+  tracker: Tracker? = none,
+  finding: Pacer = Pacer { credits: max_credits },
+  refining: Pacer = Pacer { credits: 8 * attempt_price },
+}
+
 pub fn Planner.new() -> Planner { Planner {} }
+
+spec fn Planner.credits(self) -> Int { @finding.credits + @refining.credits }
 
 // Plans the first stretch of the points. The rest are there to search, and to confirm jumps.
 pub fn Planner.plan(edit self, points: [Point]) -> Plan {
   require points.size > 0
 
-  var trial = try_tracker(@tracker, points), new_scanner: Scanner? = none
-  @stretches_left = max(@stretches_left - 1, 0)
-  bar = if @stretches_left == 0 { 0 } else { 2 * @accepted_penalty }
-  if trial.penalty > bar + tolerable_penalty {
-    if better_trial(points, trial.penalty) is some(better) {
-      new_scanner = better.tracker.map(follower => follower.scanner())
-      trial = better
-      @wait = shortest_wait
-    } else {
-      @wait = min(2 * @wait, longest_wait)
-    }
+  // Every attempt at a search is paid for, so their number is bounded by the number of stretches.
+  claim attempt_price * attempts_made() + @credits()
+    <= (old self).credits() + served_earnings + refining_earnings
 
-    @stretches_left = @wait
-    @accepted_penalty = trial.penalty
+  var trial = try_tracker(@tracker, points), new_scanner: Scanner? = none
+  is_served =
+    trial.penalty <= tolerable_penalty or trial.penalty < try_tracker(none, points).penalty * 2 / 3
+  @finding.earn(if is_served { served_earnings } else { unserved_earnings })
+  @refining.earn(refining_earnings)
+  if is_served { @finding = Pacer { credits: @finding.credits } }
+
+  edit pacer = if is_served { @refining } else { @finding }
+  if pacer.search(points, trial.penalty) is some(better) {
+    new_scanner = better.tracker.map(follower => follower.scanner())
+    trial = better
+    @refining = Pacer { credits: @refining.credits }
   }
 
   @tracker = trial.tracker
   Plan { new_scanner, beams: take trial.beams }
 }
 
+fn Pacer.earn(edit self, credits: Credits) {
+  @credits = min(@credits + credits, max_credits)
+  @stretches_left = max(@stretches_left - 1, 0)
+}
+
+// Returns a better trial, if a search is due and finds one.
+fn Pacer.search(edit self, points: [Point], penalty: Int) -> Trial? {
+  claim attempt_price * attempts_made() == old @credits - @credits
+
+  bar = if @stretches_left == 0 { 0 } else { 2 * @accepted_penalty }
+  if penalty <= bar + tolerable_penalty { return none }
+
+  var attempts: Size = @credits / attempt_price
+  better = better_trial(points, penalty, edit attempts)
+  @credits = attempts * attempt_price + @credits % attempt_price
+  @wait = if better is none { min(2 * @wait, longest_wait) } else { shortest_wait }
+  @stretches_left = @wait
+  @accepted_penalty = better?.penalty else penalty
+  better
+}
+
 // More points give a sharper estimate, but most of them may be junk, or from a later station. So
 // this searches fewer and fewer, until it finds a scanner that suits the first stretch well.
-fn better_trial(points: [Point], to_beat: Int) -> Trial? {
+fn better_trial(points: [Point], to_beat: Int, edit attempts: Size) -> Trial? {
+  claim attempts_made() == old attempts - attempts
+
   var best: Trial? = none, size = points.size
   plain_penalty = try_tracker(none, points).penalty
   loop {
-    if search.find_scanner(points[..size]) is some(found) {
+    invariant attempts_made() == old attempts - attempts
+
+    if search.find_scanner(points[..size], edit attempts) is some(found) {
       trial = try_tracker(Tracker.new(found.grid, found.jitter, found.reach), points)
       if trial.penalty + switch_penalty < (best?.penalty else to_beat) * 4 / 5 { best = trial }
 
       // Fewer points are no help if these agree on a scanner, and it's the first stretch's.
-      if found.jitter == 0.0 and trial.penalty < plain_penalty / 3 { return best }
+      is_agreed = found.jitter == 0.0 or found.evidence > search.ample_evidence
+      if is_agreed and trial.penalty < plain_penalty / 3 { return best }
     }
 
     if size <= stretch_size { return best }

@@ -72,3 +72,21 @@ test "strays leave the other points their beams, even if the beams wander" {
   beams = beams_of(rig.with_strays(rig.points(), 20))
   for at in 0..beams.size - 1 { expect (beams[at] is none) == (at % 21 == 20) }
 }
+
+test "refining a scanner that wanders doesn't hold up the search for the next station" {
+  first = Rig { wobble: 20.0, sweeps: 250 }
+  second = Rig { ..first, origin: vec3(20_000.0, 0.0, 0.0), sweeps: 60 }
+  (scanners, plain) = plan_all(first.points() + second.points())
+  expect scanners == 2 and plain <= stretch_size
+}
+
+test "with no credits there's no search, but a scan is found once some have been earned" {
+  points = Rig {}.points()
+  var planner = Planner { finding: Pacer { credits: 0 } }, stretches = 1
+  while planner.plan(points).new_scanner is none {
+    stretches += 1
+    expect stretches <= 32
+  }
+
+  expect stretches >= 2 * attempt_price / unserved_earnings
+}

@@ -13,7 +13,7 @@ const sample_count = 4000
 
 // With this much evidence, there's no need to look further. The lower limit is below zero because
 // beams that are closer than the rounding leave no evidence, and yet they still predict well.
-const ample_evidence = 1.0
+pub const ample_evidence = 1.0
 const least_evidence = -0.1
 
 pub data Estimate {
@@ -23,11 +23,21 @@ pub data Estimate {
   evidence: F64,  // The bits that a point is closer to its beam than chance would put it.
 }
 
-// Returns the scanner that measured most of the points, if there seems to be one.
-pub fn find_scanner(points: [Point]) -> Estimate? {
+// Returns the scanner that measured most of the points, if there seems to be one. Each round of
+// rough fits is an attempt, and so is each that's completed. Either takes some 30 ms. When the
+// attempts run out, it returns the best so far.
+pub fn find_scanner(points: [Point], edit attempts: Size) -> Estimate? {
+  claim attempts_made() == old attempts - attempts
+
   var best: Estimate? = none
   for upright in [2, 0, 1] {
+    if attempts < 2 { break }
+
+    attempts -= 1
     for rough in resection.rough_answers(points, upright) {
+      if attempts == 0 { break }
+
+      attempts -= 1
       found = complete(resection.sharpened(rough, points), points) else continue
       if found.jitter == 0.0 and found.evidence > ample_evidence { return found }
       if found.evidence > (best?.evidence else least_evidence) { best = found }
@@ -36,6 +46,8 @@ pub fn find_scanner(points: [Point]) -> Estimate? {
 
   best
 }
+
+pub spec fn attempts_made() -> Int { resection.rough_answers.calls.size + complete.calls.size }
 
 // A point, and its position in the scan.
 data Sample { at: Int, point: Vector }

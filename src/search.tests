@@ -4,9 +4,14 @@ import ./scanner { Shape }
 import ./tracker { Tracker }
 import ./tunnel { Rig }
 
+fn search_fully(points: [Point]) -> Estimate? {
+  var attempts: Size = 1000
+  find_scanner(points, edit attempts)
+}
+
 // Returns the share of the points that fit the found scanner's beams snugly.
 fn snug_share(points: [Point]) -> F64 {
-  found = find_scanner(points) else return 0.0
+  found = search_fully(points) else return 0.0
   var follower = Tracker.new(found.grid, found.jitter, found.reach) else return 0.0
   var snug = 0
   for at in 0..points.size {
@@ -18,7 +23,7 @@ fn snug_share(points: [Point]) -> F64 {
 
 test "the origin and both steps are recovered" {
   rig = Rig { shape: each(Shape.all), tilt: each(0.0, 4.0), first_sweep: 30.0 }
-  found = find_scanner(rig.points()) else panic("no scanner was found")
+  found = search_fully(rig.points()) else panic("no scanner was found")
   expect (found.grid.pose.origin - rig.origin).length() < 0.2
   expect (found.grid.beam_step.to_degrees() - rig.beam_step).abs() < 1e-4
   expect (found.grid.sweep_step.to_degrees() - rig.sweep_step).abs() < 1e-4
@@ -71,10 +76,10 @@ test "one stray in ten doesn't hide the scanner" {
 test "points in no order have no scanner" {
   var points = Rig {}.points(), rng = random.new(1)
   rng.shuffle(edit points)
-  expect find_scanner(points) is none
+  expect search_fully(points) is none
 }
 
-test "any points at all can be searched" (points: List<Point>) { _ = find_scanner(points) }
+test "any points at all can be searched" (points: List<Point>) { _ = search_fully(points) }
 
 // An arch looks nearly as regular from several other origins. A batch of a fine scan is such a
 // slice.
@@ -82,4 +87,12 @@ test "a thin slice of the tunnel is followed, whichever way it faces" {
   facing = 23.0 * F64(each(0..16))
   rig = Rig { sweeps: 10, first_sweep: facing, sweep_step: 0.2, beams: 750, beam_step: 0.2 }
   expect snug_share(rig.points()) > 0.98
+}
+
+test "a plain scan takes two attempts, and a search stops when they run out" {
+  points = Rig {}.points()
+  allowed = each(0..4)
+  var attempts: Size = allowed
+  expect (find_scanner(points, edit attempts) is not none) == (allowed >= 2)
+  expect attempts == if allowed >= 2 { allowed - 2 } else { allowed }
 }

@@ -13,6 +13,8 @@ parser.add_argument("--cones", action="store_true", help="sweep in azimuth, and 
 parser.add_argument("--origin", type=float, nargs=3, default=[2041.3172, 5310.8846, 412.5031])
 parser.add_argument("--tilt", type=float, default=0.4, help="degrees")
 parser.add_argument("--noise", type=float, default=0.001, help="meters, in each distance")
+parser.add_argument("--wobble", type=float, default=0, help="arc seconds, in each angle")
+parser.add_argument("--advance", type=float, default=0, help="meters along x for each sweep, in place of turning")
 parser.add_argument("--missed", type=float, default=0.01, help="the share of beams")
 parser.add_argument("--strays", type=float, default=0.001, help="the share of points")
 parser.add_argument("--places", type=int, default=3)
@@ -43,18 +45,30 @@ def turns(first, last):
 
 
 def beams():
+    """Each is its sweep's number, and the cosine and sine of its azimuth and of its elevation."""
     azimuths, elevations = turns(*options.azimuth), turns(*options.elevation)
     if options.cones:
-        return ((azimuth, elevation) for elevation in elevations for azimuth in azimuths)
-    return ((azimuth, elevation) for azimuth in azimuths for elevation in elevations)
+        return ((n, azimuth, up) for n, up in enumerate(elevations) for azimuth in azimuths)
+    if options.advance:
+        return ((n, (0.0, 1.0), up) for n in range(len(azimuths)) for up in elevations)
+    return ((n, azimuth, up) for n, azimuth in enumerate(azimuths) for up in elevations)
+
+
+def wobbled(turn, rng):
+    if not options.wobble:
+        return turn
+    error = radians(rng.gauss(0, options.wobble) / 3600)
+    return turn[0] * cos(error) - turn[1] * sin(error), turn[1] * cos(error) + turn[0] * sin(error)
 
 
 def main():
     rng = random.Random(1)
     line = " ".join([f"%.{options.places}f"] * 3) + "\n"
-    east, north, height = options.origin
+    start, north, height = options.origin
     tilt_cos, tilt_sin = cos(radians(options.tilt)), sin(radians(options.tilt))
-    for (azimuth_cos, azimuth_sin), (level, up) in beams():
+    for sweep, azimuth, elevation in beams():
+        (azimuth_cos, azimuth_sin), (level, up) = wobbled(azimuth, rng), wobbled(elevation, rng)
+        east = start + sweep * options.advance
         x, left = level * azimuth_cos, level * azimuth_sin
         y, z = left * tilt_cos - up * tilt_sin, left * tilt_sin + up * tilt_cos
         distance = distance_to_wall(x, y, z)

@@ -1,0 +1,48 @@
+#!/usr/bin/env python3
+"""Packs scans that no perfect scanner made, and checks their size and the work that it takes."""
+
+import os
+import resource
+import subprocess
+import sys
+
+program = os.environ["PROGRAM"]
+tunnel = os.path.join(os.path.dirname(__file__), "tunnel.py")
+
+
+def output_of(*command, input=None):
+    return subprocess.run(command, input=input, stdout=subprocess.PIPE, check=True).stdout
+
+
+def scan(options):
+    return output_of(sys.executable, tunnel, *options.split())
+
+
+def pack(text):
+    """Returns the bits for each point, and the seconds of processor time."""
+    before = resource.getrusage(resource.RUSAGE_CHILDREN).ru_utime
+    archive = output_of(program, "pack", input=text)
+    seconds = resource.getrusage(resource.RUSAGE_CHILDREN).ru_utime - before
+    assert output_of(program, "unpack", input=archive) == text
+    return 8 * len(archive) / text.count(b"\n"), seconds
+
+
+def stations(count, options):
+    return b"".join(scan(f"{options} --origin {20 * n} 5310.8846 412.5031") for n in range(count))
+
+
+# Times are counted in this one's, so that a slower machine passes too. The limits are about three
+# times what was measured. Before searches were rationed, the profiler took over 500.
+_, perfect_seconds = pack(scan("--step 0.4"))
+
+for name, text, most_bits, most_time in [
+    ("8 arc seconds of wobble", scan("--step 0.4 --wobble 8"), 5.0, 10),
+    ("30 arc seconds of wobble", scan("--step 0.4 --wobble 30"), 7.4, 15),
+    ("four stations that wobble", stations(4, "--step 0.7 --wobble 8"), 5.6, 25),
+    ("twelve small stations", stations(12, "--step 2"), 7.2, 45),
+    ("a profiler", scan("--step 0.4 --advance 0.02"), 15.0, 60),
+]:
+    bits, seconds = pack(text)
+    time = seconds / perfect_seconds
+    print(f"{name}: {bits:.2f} bits a point, in {time:.1f} times a perfect scan's time")
+    assert bits < most_bits and time < most_time, name
