@@ -22,6 +22,9 @@ type Chance = u32 where 0 < it < certainty
 
 pub data Decision { chance: Chance, bit: Bool }
 
+// What coding a value comes to: some decisions, and a coder that has learned from them.
+pub spec data Coded<T> { decisions: List<Decision>, coder: T }
+
 // How likely one kind of decision is to be true, going by its earlier outcomes.
 pub type Odds { chance: Chance = certainty / 2, seen: u8 = 0 }
 
@@ -162,12 +165,25 @@ pub spec fn Decoder.is_in_step(self) -> Bool {
 
 // Whether these decisions come next.
 pub spec fn Decoder.expects(self, decisions: [Decision]) -> Bool {
+  opaque
+
   @is_in_step() and decisions.is_prefix_of(@expected)
 }
 
 // Whether the decoder has gone past just these decisions since it was `before`.
 pub spec fn Decoder.has_read(self, decisions: [Decision], before: Decoder) -> Bool {
+  opaque
+
   @is_in_step() and before.expected == decisions + @expected
+}
+
+// Whether the decoder began `whole` when it was `before`, and has just `rest` of it left.
+pub spec fn Decoder.is_partway(self, rest: [Decision], whole: [Decision], before: Decoder) -> Bool {
+  opaque
+
+  @is_in_step()
+    and whole.size <= before.expected.size
+    and @expected == rest + before.expected[whole.size..]
 }
 
 pub fn Decoder.new(input: [u8]) -> Decoder { Decoder.expecting(input, proof_only([])) }

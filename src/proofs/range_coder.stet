@@ -100,3 +100,60 @@ spec fn Decoder.unread(self) -> [u8] {
 spec fn Decoder.is_reading(self, code: [u8]) -> Bool {
   not @has_overrun and @unread() == code and code.size >= 8 and @value == front(code)
 }
+
+// These let the other coders' proofs read a run of decisions a part at a time.
+
+pub proof fn expects_first_part(decoder: Decoder, first: [Decision], second: [Decision]) {
+  about decoder.expects(first + second)
+  claim if decoder.expects(first + second) { decoder.expects(first) }
+}
+
+pub proof fn expects_second_part(
+  before: Decoder,
+  now: Decoder,
+  first: [Decision],
+  second: [Decision],
+) {
+  about before.expects(first + second), now.has_read(first, before)
+  claim if before.expects(first + second) and now.has_read(first, before) { now.expects(second) }
+}
+
+pub proof fn has_read_both(
+  before: Decoder,
+  between: Decoder,
+  now: Decoder,
+  first: [Decision],
+  second: [Decision],
+) {
+  about between.has_read(first, before), now.has_read(second, between)
+  claim if between.has_read(first, before) and now.has_read(second, between) {
+    now.has_read(first + second, before)
+  }
+}
+
+pub proof fn begins_partway(decoder: Decoder, whole: [Decision]) {
+  about decoder.is_partway(whole, whole, decoder)
+  claim if decoder.expects(whole) { decoder.is_partway(whole, whole, decoder) }
+}
+
+pub proof fn expects_the_rest(before: Decoder, now: Decoder, rest: [Decision], whole: [Decision]) {
+  about now.is_partway(rest, whole, before)
+  claim if now.is_partway(rest, whole, before) { now.expects(rest) }
+  claim if now.is_partway(rest, whole, before) and before.expects(whole) and rest.size == 0 {
+    now.has_read(whole, before)
+  }
+}
+
+pub proof fn goes_further(
+  before: Decoder,
+  between: Decoder,
+  now: Decoder,
+  first: [Decision],
+  second: [Decision],
+  whole: [Decision],
+) {
+  about between.is_partway(first + second, whole, before), now.has_read(first, between)
+  claim if between.is_partway(first + second, whole, before) and now.has_read(first, between) {
+    now.is_partway(second, whole, before)
+  }
+}
