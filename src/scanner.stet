@@ -84,9 +84,21 @@ fn Scanner.circle(self, sweep: i32) -> [Circle; 3] {
 // Returns none if the scanner's axes are so far from square that the beam has no direction.
 pub fn Scanner.ray(self, beam: Beam) -> Ray? { @ray_on(@circle(beam.sweep), beam.index) }
 
+// Whether the point can be coded on this beam. It may be any way off the beam, but its distance
+// along it has to be in range.
+pub spec fn Scanner.can_hit(self, beam: Beam, point: Point) -> Bool {
+  beam.index < @beam_count
+    and @ray(beam) is some(ray)
+    and ray.distance_to(point[ray.main.axis]) is not none
+}
+
+pub spec fn Head.turned_to(self, sweep: i32) -> Head {
+  Head { scanner: @scanner, sweep, circle: @scanner.circle(sweep) }
+}
+
 pub inline fn Head.ray(edit self, beam: Beam) -> Ray? {
   // The beams that came before make no difference.
-  claim result == @scanner.ray(beam) and @scanner == old @scanner
+  claim result == @scanner.ray(beam) and self == (old self).turned_to(beam.sweep)
 
   if beam.sweep != @sweep {
     @sweep = beam.sweep

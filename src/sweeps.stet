@@ -52,6 +52,27 @@ pub inline fn Sweeps.beam_count(self) -> BeamCount { @columns.size }
 
 pub inline fn Sweeps.next_index(self) -> BeamIndex { index_after(@index, @heading, @beam_count()) }
 
+pub spec fn Sweeps.moved_to(self, index: BeamIndex) -> Sweeps {
+  opaque
+
+  require index < @beam_count()
+  claim result.beam_count() == @beam_count()
+
+  var sweeps = self
+  sweeps.move_to(index)
+  sweeps
+}
+
+pub spec fn Sweeps.having_learned(self, distance: Distance) -> Sweeps {
+  opaque
+
+  claim result.beam_count() == @beam_count()
+
+  var sweeps = self
+  sweeps.learn(@forecast(), distance)
+  sweeps
+}
+
 // Goes to the beam whose distance comes next.
 pub fn Sweeps.move_to(edit self, index: BeamIndex) {
   require index < @beam_count()

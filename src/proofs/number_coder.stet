@@ -2,6 +2,8 @@ part of number_coder
 
 // The format of a number, which both `put` and `get` are proved to follow.
 pub spec fn NumberCoder.coded(self, number: Number) -> Coded<NumberCoder> {
+  opaque
+
   var coder = self
   coder.is_zero = @is_zero.after(number == 0)
   if number == 0 { return Coded { decisions: [@is_zero.decision(true)], coder } }

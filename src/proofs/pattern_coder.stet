@@ -2,6 +2,8 @@ part of pattern_coder
 
 // The format of a pattern, which both `put` and `advance` are proved to follow.
 pub spec fn PatternCoder.coded(self, pattern: [u8]) -> Coded<PatternCoder> {
+  opaque
+
   require pattern.size <= max_line_size
   claim result.coder.pattern == pattern
 
