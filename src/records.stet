@@ -3,14 +3,14 @@
 // A record begins with its kind, and a line's record ends with its pattern. What the coders have
 // learned carries on from one frame to the next.
 
-import ./angles { Angle, Ratio }
 import ./frames { Damage }
 import ./hit_coder { HitCoder }
 import ./lines { Coordinate, Places, Point }
 import ./number_coder { NumberCoder }
 import ./pattern_coder { PatternCoder }
 import ./range_coder { Decoder, Encoder, Odds }
-import ./scanner { Beam, BeamCount, Position, Scanner }
+import ./scanner { Beam, Scanner }
+import ./scanner_coder
 
 pub type Record =
   | hit(Point)        // A line whose point is on a beam.
@@ -79,17 +79,7 @@ pub fn RecordCoder.put_places(edit self, edit encoder: Encoder, places: Places) 
 
 pub fn RecordCoder.put_scanner(edit self, edit encoder: Encoder, device: Scanner) {
   @put_kind(edit encoder, :scanner)
-  for position in device.origin { @settings.put(edit encoder, position) }
-  for axis in device.axes {
-    for ratio in axis { @settings.put(edit encoder, ratio) }
-  }
-
-  encoder.put_even(device.shape is :cone)
-  for angle in [device.first_sweep, device.sweep_step, device.first_beam, device.beam_step] {
-    for position in reverse 0..64 { encoder.put_even((angle >> position) & 1 == 1) }
-  }
-
-  @settings.put(edit encoder, device.beam_count)
+  scanner_coder.put(edit @settings, edit encoder, device)
   @start_hits(device)
 }
 
@@ -127,31 +117,9 @@ fn RecordCoder.get_plain(edit self, edit decoder: Decoder) -> Point fails Damage
 }
 
 fn RecordCoder.get_scanner(edit self, edit decoder: Decoder) -> Scanner? {
-  var origin: [Position; 3] = [0; 3], axes: [[Ratio; 3]; 3] = [[0; 3]; 3]
-  for edit position in origin { position = try Position.of(@settings.get(edit decoder)) }
-  for edit axis in axes {
-    for edit ratio in axis { ratio = try Ratio.of(@settings.get(edit decoder)) }
-  }
-
-  device = Scanner {
-    origin,
-    axes,
-    shape: if decoder.get_even() { :cone } else { :fan },
-    first_sweep: get_angle(edit decoder),
-    sweep_step: get_angle(edit decoder),
-    first_beam: get_angle(edit decoder),
-    beam_step: get_angle(edit decoder),
-    beam_count: try BeamCount.of(@settings.get(edit decoder)),
-  }
-
+  device = try scanner_coder.get(edit @settings, edit decoder)
   @start_hits(device)
   device
-}
-
-fn get_angle(edit decoder: Decoder) -> Angle {
-  var angle: Angle = 0
-  for _ in 0..64 { angle = (angle <<% 1) | u64(decoder.get_even()) }
-  angle
 }
 
 fn RecordCoder.start_hits(edit self, device: Scanner) {

@@ -13,3 +13,21 @@ test "a hit with no scanner is refused" {
   var decoder = Decoder.new(coded)
   expect reading.get(edit decoder) fails :bad_record
 }
+
+// An origin, a part of an axis or a count of beams.
+test "a scanner with a number that's out of range is refused" {
+  (wrong, value) = each((0, 1 << 59), (2, -(1 << 59)), (3, 1 << 41), (11, -(1 << 41)), (12, 0))
+  var writing = RecordCoder.new(), reading = RecordCoder.new(), encoder = Encoder.new()
+  writing.put_kind(edit encoder, :scanner)
+  for at in 0..13 {
+    if at == 12 {
+      for _ in 0..1 + 4 * 64 { encoder.put_even(false) }
+    }
+
+    writing.settings.put(edit encoder, if at == wrong { value } else { 1 })
+  }
+
+  coded = encoder.finish()
+  var decoder = Decoder.new(coded)
+  expect reading.get(edit decoder) fails :bad_record
+}
