@@ -37,6 +37,8 @@ pub type HitCoder {
   claim @landing < @sweeps.beam_count() == @head.scanner.beam_count
 
 pub fn HitCoder.new(device: Scanner) -> HitCoder {
+  claim result.scanner() == device
+
   HitCoder { head: Head.new(device), sweeps: Sweeps.new(device.beam_count) }
 }
 

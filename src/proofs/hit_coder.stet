@@ -4,6 +4,8 @@ spec data Hit { beam: Beam, point: Point }
 
 // The format of a hit, which both `put` and `get` are proved to follow.
 pub spec fn HitCoder.coded(self, beam: Beam, point: Point) -> Coded<HitCoder> {
+  opaque
+
   require @scanner().can_hit(beam, point)
   claim result.coder.scanner() == @scanner()
 
