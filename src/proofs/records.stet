@@ -1,7 +1,7 @@
 part of records
 
 // A record as it's put, with all that goes into it.
-pub spec type Written =
+pub type Written =
   | hit(Beam, Point, List<u8>)
   | plain(Point, List<u8>)
   | text(List<u8>)
@@ -20,7 +20,7 @@ spec fn Written.kind(self) -> Kind {
   }
 }
 
-spec fn Written.record(self) -> Record {
+fn Written.record(self) -> Record {
   match self {
     :hit(_, point, _) => :hit(point)
     :plain(point, _) => :plain(point)
@@ -31,14 +31,14 @@ spec fn Written.record(self) -> Record {
   }
 }
 
-spec fn Written.pattern(self) -> [u8]? {
+fn Written.pattern(self) -> [u8]? {
   match self {
     :hit(_, _, pattern) | :plain(_, pattern) | :text(pattern) => pattern
     :places(_) | :scanner(_) | :end_of_frame => none
   }
 }
 
-pub spec fn Written.is_read_as(self, record: Record, pattern: [u8]) -> Bool {
+pub fn Written.is_read_as(self, record: Record, pattern: [u8]) -> Bool {
   record == @record() and pattern == (@pattern() else pattern)
 }
 
@@ -51,6 +51,8 @@ pub spec fn RecordCoder.can_code(self, written: Written) -> Bool {
 
 // The format of a record, which both the `put` methods and `get` are proved to follow.
 pub spec fn RecordCoder.coded(self, written: Written) -> Coded<RecordCoder> {
+  opaque
+
   require @can_code(written)
 
   kind = @coded_kind(written.kind(), 0)
@@ -119,4 +121,70 @@ spec fn coded_steps(steps: StepCoders, from: Point, to: Point) -> Coded<StepCode
   y = steps[1].coded(to[1] - from[1])
   z = steps[2].coded(to[2] - from[2])
   Coded { decisions: x.decisions + y.decisions + z.decisions, coder: [x.coder, y.coder, z.coder] }
+}
+
+// This puts the coders' claims together, from the records to a frame's bytes and back. Any records
+// come back, in order, and leave the reader as they left the writer, ready for the next frame.
+pub fn records_come_back(start: RecordCoder, records: [Written]) -> Bool {
+  proved require start.can_code_all(records)
+  claim succeeds and result
+
+  spec whole = start.coded_all(records)
+  var writing = copy start, encoder = Encoder.new()
+  for at, written in records {
+    invariant writing.can_code_all(records[at..])
+    invariant encoder.decisions + writing.coded_all(records[at..]).decisions == whole.decisions
+    invariant writing.coded_all(records[at..]).coder == whole.coder
+
+    writing.put(edit encoder, written)
+  }
+
+  decisions = encoder.decisions
+  payload = encoder.finish()
+  var reading = copy start, decoder = Decoder.expecting(payload, decisions)
+  spec first = decoder
+  prove first.expects(whole.decisions)
+  for at, written in records {
+    invariant reading.can_code_all(records[at..])
+    invariant decoder.is_partway(reading.coded_all(records[at..]).decisions, whole.decisions, first)
+    invariant reading.coded_all(records[at..]).coder == whole.coder
+
+    record = reading.get(edit decoder)
+    if not written.is_read_as(record, reading.pattern()) { return false }
+  }
+
+  prove reading == writing  // This line is part of what's shown, and no mere step.
+  decoder.is_at_end()
+}
+
+fn RecordCoder.put(edit self, edit encoder: Encoder, written: Written) {
+  proved require @can_code(written)
+  spec coded = (old self).coded(written)
+  claim encoder.decisions == old encoder.decisions + coded.decisions and self == coded.coder
+
+  match written {
+    :hit(beam, point, pattern) => @put_hit(edit encoder, beam, point, pattern)
+    :plain(point, pattern) => @put_plain(edit encoder, point, pattern)
+    :text(line) => @put_text(edit encoder, line)
+    :places(places) => @put_places(edit encoder, places)
+    :scanner(device) => @put_scanner(edit encoder, device)
+    :end_of_frame => @put_end_of_frame(edit encoder)
+  }
+}
+
+pub spec fn RecordCoder.can_code_all(self, records: [Written]) -> Bool {
+  decreases records.size
+
+  records.size == 0
+    or (@can_code(records[0]) and @coded(records[0]).coder.can_code_all(records[1..]))
+}
+
+spec fn RecordCoder.coded_all(self, records: [Written]) -> Coded<RecordCoder> {
+  decreases records.size
+
+  if records.size == 0 or not @can_code(records[0]) { return Coded { decisions: [], coder: self } }
+
+  first = @coded(records[0])
+  rest = first.coder.coded_all(records[1..])
+  Coded { decisions: first.decisions + rest.decisions, coder: rest.coder }
 }
