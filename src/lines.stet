@@ -5,6 +5,8 @@
 // has the pattern "d d d\n", as nearly every other line of its file does. The minus of "-0.000"
 // stays in the pattern, and so does all that follows z. A line with no point is its own pattern.
 
+part proofs/lines
+
 const max_coordinate = 999_999_999_999_999
 const max_places = 9
 
@@ -25,7 +27,7 @@ const separators = ascii_set(" \t,;+")
 // Returns where the line that begins at `start` ends, just after its newline.
 pub fn line_end(text: [u8], start: Size) -> Size {
   require start < text.size
-  claim start < result <= text.size
+  claim start < result <= min(text.size, start + max_line_size)
 
   rest = text[start..min(start + max_line_size, text.size)]
   start + min(rest.find_or_end('\n') + 1, rest.size)
@@ -43,11 +45,20 @@ data Numeral {
 
 // Reads the number that follows any separators, unless printing couldn't give the same text again.
 inline fn read_numeral(line: [u8], from: Size) -> Numeral? {
+  proved require from <= line.size
+  claim if result is some(numeral) { numeral.is_written_in(line, from) }
+
   start = line.skip(from, separators)
   is_negative = line.get(start) == '-'
   first = start + Int(is_negative)
   var at = first, digits = 0
   while at < line.size and line[at].is_digit() {
+    invariant first <= at <= line.size and 0 <= digits <= max_coordinate
+    invariant if at == first { digits == 0 }
+    invariant if at == first + 1 or (at > first and line[first] != '0') {
+      line[first..at] == whole_part(digits) and (digits > 0 or line[first] == '0')
+    }
+
     digits = 10 * digits + Int(line[at] - '0')
     if digits > max_coordinate { return none }
     at += 1
@@ -59,6 +70,13 @@ inline fn read_numeral(line: [u8], from: Size) -> Numeral? {
   if at + 1 < line.size and line[at] == '.' and line[at + 1].is_digit() {
     at += 1
     while at < line.size and line[at].is_digit() {
+      invariant first < at <= line.size
+        and 0 <= digits <= max_coordinate
+        and 0 <= needed <= shown < at
+      invariant needed == 0 or digits % 10 != 0
+      invariant shown > 0 or (at < line.size and line[at].is_digit())
+      invariant line[first..at] == with_point(scaled(digits, shown - needed), shown)
+
       shown += 1
       if line[at] != '0' {
         digits = try with_zeros(digits, shown - needed)
@@ -75,16 +93,23 @@ inline fn read_numeral(line: [u8], from: Size) -> Numeral? {
 }
 
 inline fn with_zeros(digits: Int, count: Int) -> Coordinate? {
-  var scaled = digits
-  for _ in 0..count {
-    scaled *= 10
-    if scaled > max_coordinate { return none }
+  proved require 0 <= digits <= max_coordinate and count >= 0
+  claim if result is some(units) { units == scaled(digits, count) }
+
+  var units = digits
+  for done in 0..count {
+    invariant units == scaled(digits, done) and units <= max_coordinate
+
+    units *= 10
+    if units > max_coordinate { return none }
   }
 
-  scaled
+  units
 }
 
 inline fn read_numerals(line: [u8]) -> [Numeral; 3]? {
+  claim if result is some(numerals) { are_written_in(numerals, line) }
+
   x = try read_numeral(line, 0)
   y = try read_numeral(line, x.end)
   z = try read_numeral(line, y.end)
@@ -114,7 +139,7 @@ pub fn usual_places(text: [u8]) -> Places {
 }
 
 pub type Splitter {
-  places: Places,
+  pub readonly places: Places,
   // The letters last used. They're kept while they still fit, so that the pattern seldom changes
   // even in a file that drops trailing zeros.
   fewest_shown: [ShownPlaces; 3] = [0; 3],
@@ -124,20 +149,44 @@ pub fn Splitter.new(places: Places) -> Splitter { Splitter { places } }
 
 // Returns the line's point, if it has one, and sets `pattern`, which is never longer than the line.
 pub fn Splitter.split(edit self, line: [u8], edit pattern: List<u8>) -> Point? {
+  // Joining undoes splitting.
+  claim if result is some(point) {
+    joined(pattern, point, @places) == line
+  } else {
+    pattern == line
+  }
+
+  claim pattern.size <= line.size and @places == old @places
+
   pattern.clear()
   if read_numerals(line) is some(numerals) and @point_of(numerals) is some(point) {
     var at = 0
     for axis, numeral in numerals {
-      for byte in line[at..numeral.start] { pattern.push(byte) }
-      if numeral.is_negative and numeral.digits == 0 { pattern.push('-') }
+      invariant at == if axis == 0 { 0 } else { numerals[axis - 1].end }
+      invariant @places == old @places and pattern.size <= at <= line.size
+      invariant letters_in(pattern) == axis and joined(pattern, point, @places) == line[..at]
+
       if numeral.shown != max(numeral.needed, @fewest_shown[axis]) {
         @fewest_shown[axis] = numeral.shown
       }
 
+      proof prints_as_written(numeral, line, at, point[axis], @places, @fewest_shown[axis])
+      proof adds_a_coordinate(
+        pattern,
+        kept_before(numeral, line, at),
+        @fewest_shown[axis],
+        point,
+        @places,
+      )
+      spec before = pattern
+      for byte in line[at..numeral.start] { pattern.push(byte) }
+      if numeral.is_negative and numeral.digits == 0 { pattern.push('-') }
+      prove pattern == before + kept_before(numeral, line, at)
       pattern.push(u8(@fewest_shown[axis]) + 'a')
       at = numeral.end
     }
 
+    proof keeps_other_bytes(pattern, line[at..], point, @places)
     pattern.extend(line[at..])
     return point
   }
@@ -147,8 +196,15 @@ pub fn Splitter.split(edit self, line: [u8], edit pattern: List<u8>) -> Point? {
 }
 
 fn Splitter.point_of(self, numerals: [Numeral; 3]) -> Point? {
+  proved require every numeral in numerals { numeral.digits >= 0 }
+  claim if result is some(point) {
+    every axis in 0..3 { numerals[axis].has_value(point[axis], @places) }
+  }
+
   var point: Point = [0; 3]
   for axis, numeral in numerals {
+    invariant every done in 0..axis { numerals[done].has_value(point[done], @places) }
+
     if numeral.needed > @places { return none }
     units = try with_zeros(numeral.digits, @places - numeral.needed)
     point[axis] = if numeral.is_negative { -units } else { units }
@@ -159,8 +215,13 @@ fn Splitter.point_of(self, numerals: [Numeral; 3]) -> Point? {
 
 // Appends the line that was split into this pattern and point.
 pub fn join(pattern: [u8], point: Point, places: Places, edit output: List<u8>) {
+  claim output == old output + joined(pattern, point, places)
+
   var axis = 0
-  for byte in pattern {
+  for at, byte in pattern {
+    invariant axis == min(letters_in(pattern[..at]), 3)
+    invariant output == old output + joined(pattern[..at], point, places)
+
     if axis < 3 and byte is 'a'..='z' {
       print_coordinate(point[axis], places, Int(byte - 'a'), edit output)
       axis += 1
@@ -176,15 +237,28 @@ fn print_coordinate(
   fewest_shown: ShownPlaces,
   edit output: List<u8>,
 ) {
+  spec unsigned = printed_units(coordinate.abs(), places, fewest_shown)
+  claim output == old output + printed(coordinate, places, fewest_shown)
+
   var rest = u64(coordinate.abs()), shown: Int = places
   while shown > fewest_shown and rest % 10 == 0 {
+    invariant printed_units(rest, shown, fewest_shown) == unsigned
+      and rest <= max_coordinate
+      and 0 <= shown <= places
+
     rest /= 10
     shown -= 1
   }
 
   // The digits are written backward, from the end of the buffer.
   var buffer = [u8('0'); 64], at = 64 - max(fewest_shown - shown, 0) - shown
+  proof pads_with_zeros(rest, shown, max(fewest_shown - shown, 0))
+  prove buffer[at + shown..] == repeated_byte('0', max(fewest_shown - shown, 0))
   for index in reverse at..at + shown {
+    invariant rest <= max_coordinate
+    invariant unsigned
+      == if at < 64 { with_point(rest, index - at) + buffer[index..] } else { whole_part(rest) }
+
     buffer[index] = u8(rest % 10) + '0'
     rest /= 10
   }
@@ -194,13 +268,17 @@ fn print_coordinate(
     buffer[at] = '.'
   }
 
-  for _ in 0..15 {
+  for done in 0..15 {
+    invariant done < 15 and 15 - done <= at <= 64 and rest < 10.power(15 - done)
+    invariant unsigned == whole_part(rest) + buffer[at..]
+
     at -= 1
     buffer[at] = u8(rest % 10) + '0'
     rest /= 10
     if rest == 0 { break }
   }
 
+  prove unsigned == buffer[at..]
   if coordinate < 0 { output.push('-') }
   output.extend(buffer[at..])
 }
