@@ -25,12 +25,20 @@ pub data Pair { from: Vector, to: Vector }
 
 // Returns up to `count` different positions below `size`, in order. They're spread by the golden
 // ratio, since even spacing could fall in step with the sweeps.
-pub fn spread(size: Size, count: Size) -> List<Int> {
+pub fn spread(size: Size, count: u16) -> List<Int> {
+  claim result.size <= count and every at in result { 0 <= at < size }
+
   if size <= count { return List.filled_by(size, at => at) }
-  List.filled_by(count, nth => nth * size / count + size / count * (nth * 40503 % 65536) / 65536)
+  List.filled_by(
+    count,
+    nth => Int((i128(nth) * size) / count + i128(size / count) * (nth * 40503 % 65536) / 65536),
+  )
 }
 
-fn pairs_of(points: [Point], stride: Int, count: Size) -> List<Pair> {
+fn pairs_of(points: [Point], stride: Int, count: u16) -> List<Pair> {
+  require stride >= 0
+  claim result.size == 0 or stride < points.size
+
   spread(max(points.size - stride, 0), count)
     .filter(at => points[at] != points[at + stride])
     .map(at => Pair { from: vector_of(points[at]), to: vector_of(points[at + stride]) })
@@ -57,13 +65,15 @@ pub fn pair_residual(guess: Grid, pair: Pair, max_steps: F64) -> Residual {
 pub data Resection {
   grid: Grid,
   misfit: F64,
-  reach: F64,   // A typical distance.
-  stride: Int,  // Points that are this far apart in the scan are usually in the same sweep.
+  reach: F64,    // A typical distance.
+  stride: Size,  // Points that are this far apart in the scan are usually in the same sweep.
 }
 
 // Returns a few rough answers that could be right, the best first. The fits start with the scanner
 // standing along the given axis.
 pub fn rough_answers(points: [Point], upright: scanner.Axis) -> List<Resection> {
+  claim if points.size == 0 { result.size == 0 }
+
   var stride = 1, pairs = pairs_of(points, stride, rough_pairs)
   while pairs.size >= fewest_pairs and spacing_of(pairs) < least_spacing and stride < 64 {
     stride *= 2
@@ -103,6 +113,8 @@ fn Resection.is_like(self, other: Resection) -> Bool {
 // tunnel, it's somewhere on the inside of their curve, and if they're a flat patch, it's far off to
 // one side.
 fn starting_origins(pairs: [Pair]) -> List<Vector> {
+  require pairs.size > 0
+
   middle = middle_of(pairs.map(pair => pair.from))
   extent = reach_of(pairs, middle)
   inward = toward_center(pairs, middle)
@@ -123,6 +135,8 @@ fn toward_center(pairs: [Pair], middle: Vector) -> Vector {
 }
 
 fn middle_of(points: [Vector]) -> Vector {
+  require points.size > 0
+
   vec3(
     median(points.map(point => point.x)),
     median(points.map(point => point.y)),
@@ -138,14 +152,22 @@ fn circumcenter(a: Vector, b: Vector, c: Vector) -> Vector {
     .scale(0.5 / normal.length_squared())
 }
 
-fn spacing_of(pairs: [Pair]) -> F64 { median(pairs.map(pair => (pair.to - pair.from).length())) }
+fn spacing_of(pairs: [Pair]) -> F64 {
+  require pairs.size > 0
+
+  median(pairs.map(pair => (pair.to - pair.from).length()))
+}
 
 fn reach_of(pairs: [Pair], origin: Vector) -> F64 {
+  require pairs.size > 0
+
   median(pairs.map(pair => (pair.from - origin).length()))
 }
 
 // Supposes that no beams were missed between the points of a pair.
-fn rough_answer(pose: Pose, pairs: [Pair], stride: Int) -> Resection? {
+fn rough_answer(pose: Pose, pairs: [Pair], stride: Size) -> Resection? {
+  require pairs.size > 0
+
   angle = median(pairs.map(pair => arc_of(pose, pair).angle.value.abs()))
   if not (angle > 0.0) { return none }
 

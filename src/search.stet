@@ -27,6 +27,8 @@ pub data Estimate {
 // rough fits is an attempt, and so is each that's completed. Either takes some 30 ms. When the
 // attempts run out, it returns the best so far.
 pub fn find_scanner(points: [Point], edit attempts: Size) -> Estimate? {
+  // No points can crash it, whatever the floating point comes to.
+  claim never panics
   claim attempts_made() == old attempts - attempts
 
   var best: Estimate? = none
@@ -50,9 +52,11 @@ pub fn find_scanner(points: [Point], edit attempts: Size) -> Estimate? {
 pub spec fn attempts_made() -> Int { resection.rough_answers.calls.size + complete.calls.size }
 
 // A point, and its position in the scan.
-data Sample { at: Int, point: Vector }
+data Sample { at: Size, point: Vector }
 
 fn complete(known: Resection, points: [Point]) -> Estimate? {
+  require points.size > 0
+
   samples = spread(points.size - 1, sample_count)
     .filter(at => is_steady(known, points, at))
     .map(at => Sample { at, point: vector_of(points[at]) })
@@ -113,6 +117,8 @@ fn bell(deviations: F64) -> F64 { (-0.5 * deviations * deviations).exp() / tau.s
 
 // Whether the next point is a few beams on in the same sweep, which is hardly ever so of a stray.
 fn is_steady(known: Resection, points: [Point], at: Int) -> Bool {
+  require 0 <= at < points.size - 1
+
   pair = Pair { from: vector_of(points[at]), to: vector_of(points[at + 1]) }
   pair_residual(known.grid, pair, 4.0).length() < max(3.0 * known.misfit, 1.0)
 }
@@ -120,13 +126,15 @@ fn is_steady(known: Resection, points: [Point], at: Int) -> Bool {
 // Chooses a few early points whose beams could be followed. The further one is from the scanner's
 // axis, the better it tells sweeps apart, but the furthest are at the edge of the scanner's range.
 fn gates(known: Grid, samples: [Sample]) -> List<Sample> {
+  require samples.size >= 4
+
   early = samples[..samples.size / 4].sorted_by(
     sample => sight(known.pose, sample.point, 0.0).sweep.radius.value
   )
   [50, 70, 90].map(percent => early[early.size * percent / 100])
 }
 
-data Visit { at: Int, bearing: grid.Bearing }
+data Visit { at: Size, bearing: grid.Bearing }
 
 // Lists the times that the scanner passed the gate's beam, starting with the gate itself.
 fn visits_to(gate: Sample, known: Resection, points: [Point]) -> List<Visit> {
