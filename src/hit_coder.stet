@@ -45,9 +45,8 @@ pub fn HitCoder.new(device: Scanner) -> HitCoder {
 pub fn HitCoder.scanner(self) -> Scanner { @head.scanner }
 
 pub fn HitCoder.put(edit self, edit encoder: Encoder, beam: Beam, point: Point) {
-  require beam.index < @scanner().beam_count
+  proved require @scanner().can_hit(beam, point)
   spec coded = (old self).coded(beam, point)
-  claim (old self).scanner().can_hit(beam, point)
   claim encoder.decisions == old encoder.decisions + coded.decisions and self == coded.coder
 
   @put_beam(edit encoder, beam)

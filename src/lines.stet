@@ -122,6 +122,10 @@ inline fn read_numerals(line: [u8]) -> [Numeral; 3]? {
 pub fn usual_places(text: [u8]) -> Places {
   var counts = [0; max_places + 1], start = 0
   while start < text.size {
+    invariant 0 <= start <= text.size
+      and counts.sum() <= start
+      and every count in counts { count >= 0 }
+
     end = line_end(text, start)
     if read_numerals(text[start..end]) is some([x, y, z]) {
       if Places.of(max(x.needed, max(y.needed, z.needed))) is some(places) { counts[places] += 1 }

@@ -25,6 +25,9 @@ Files is cli.Cli { input as "FILE", out as "-o --out" }
 type OutputIsInput {}
 
 fn pack_stream(edit reader: io.Reader, write: fn([u8]) fails io.Error) {
+  // No input can crash it. It only stops if its own check of the archive fails.
+  claim never panics except [pack.refuse_own_archive]
+
   var packer = pack.Packer.new()
   while reader.fill(pack.batch_size) > 0 {
     end = pack.batch_end(reader.buffered())

@@ -6,7 +6,7 @@
 import ./lines { Point }
 import ./scanner { Beam, Scanner, unit }
 import ./search { attempts_made }
-import ./tracker { Tracker }
+import ./tracker { Tracker, is_near }
 
 const stretch_size = 2048
 
@@ -14,6 +14,10 @@ const stretch_size = 2048
 // beam.
 const jump_penalty = 4
 const switch_penalty = 100
+
+// A stretch's penalty. No point's is above two for each bit of an Int, and a few more.
+const max_point_penalty = 2 * 64 + jump_penalty
+type Penalty = Int where 0 <= it <= stretch_size * max_point_penalty
 
 // A stretch's penalty has to be above this to be worth a search.
 const tolerable_penalty = 500
@@ -36,7 +40,20 @@ const refining_earnings = 1
 pub data Plan { new_scanner: Scanner? = none, beams: List<Beam?> = [] }
 
 // How well a tracker did on a stretch, and the state that it ended in.
-data Trial { tracker: Tracker?, beams: List<Beam?>, penalty: Int }
+data Trial { tracker: Tracker?, beams: List<Beam?>, penalty: Penalty }
+
+spec fn scanner_of(tracker: Tracker?) -> Scanner? { tracker.map(follower => follower.scanner()) }
+
+// Whether each point that has a beam is close to it.
+pub spec fn are_near(device: Scanner?, beams: [Beam?], points: [Point]) -> Bool {
+  beams.size <= points.size and every at in 0..beams.size {
+    if beams[at] is some(beam) { device is some(known) and is_near(known, beam, points[at]) }
+  }
+}
+
+spec fn Trial.suits(self, points: [Point]) -> Bool {
+  @beams.size == min(points.size, stretch_size) and are_near(scanner_of(@tracker), @beams, points)
+}
 
 type Credits = Int where 0 <= it <= max_credits
 
@@ -44,8 +61,8 @@ type Credits = Int where 0 <= it <= max_credits
 type Pacer {
   credits: Credits,
   wait: Int where shortest_wait <= it <= longest_wait = shortest_wait,
-  stretches_left: Size = 0,
-  accepted_penalty: Int = 0,  // What the last search couldn't improve on.
+  stretches_left: Int where 0 <= it <= longest_wait = 0,
+  accepted_penalty: Penalty = 0,  // What the last search couldn't improve on.
 }
 
 // A scanner whose beams wander always seems to need refining. That's paced apart from finding one,
@@ -58,11 +75,17 @@ pub type Planner {
 
 pub fn Planner.new() -> Planner { Planner {} }
 
+pub spec fn Planner.scanner(self) -> Scanner? { scanner_of(@tracker) }
+
 spec fn Planner.credits(self) -> Int { @finding.credits + @refining.credits }
 
 // Plans the first stretch of the points. The rest are there to search, and to confirm jumps.
 pub fn Planner.plan(edit self, points: [Point]) -> Plan {
   require points.size > 0
+
+  // A point that's far from every beam is stored plainly.
+  claim result.beams.size > 0 and are_near(@scanner(), result.beams, points)
+  claim @scanner() is none or @scanner() == (result.new_scanner else (old self).scanner())
 
   // Every attempt at a search is paid for, so their number is bounded by the number of stretches.
   claim attempt_price * attempts_made() + @credits()
@@ -92,8 +115,9 @@ fn Pacer.earn(edit self, credits: Credits) {
 }
 
 // Returns a better trial, if a search is due and finds one.
-fn Pacer.search(edit self, points: [Point], penalty: Int) -> Trial? {
+fn Pacer.search(edit self, points: [Point], penalty: Penalty) -> Trial? {
   claim attempt_price * attempts_made() == old @credits - @credits
+  claim if result is some(trial) { trial.suits(points) }
 
   bar = if @stretches_left == 0 { 0 } else { 2 * @accepted_penalty }
   if penalty <= bar + tolerable_penalty { return none }
@@ -109,13 +133,15 @@ fn Pacer.search(edit self, points: [Point], penalty: Int) -> Trial? {
 
 // More points give a sharper estimate, but most of them may be junk, or from a later station. So
 // this searches fewer and fewer, until it finds a scanner that suits the first stretch well.
-fn better_trial(points: [Point], to_beat: Int, edit attempts: Size) -> Trial? {
+fn better_trial(points: [Point], to_beat: Penalty, edit attempts: Size) -> Trial? {
   claim attempts_made() == old attempts - attempts
+  claim if result is some(trial) { trial.suits(points) }
 
   var best: Trial? = none, size = points.size
   plain_penalty = try_tracker(none, points).penalty
   loop {
     invariant attempts_made() == old attempts - attempts
+    invariant if best is some(trial) { trial.suits(points) }
 
     if search.find_scanner(points[..size], edit attempts) is some(found) {
       trial = try_tracker(Tracker.new(found.grid, found.jitter, found.reach), points)
@@ -132,9 +158,15 @@ fn better_trial(points: [Point], to_beat: Int, edit attempts: Size) -> Trial? {
 }
 
 fn try_tracker(take tracker: Tracker?, points: [Point]) -> Trial {
+  claim result.suits(points) and scanner_of(result.tracker) == scanner_of(old tracker)
+
   size = min(points.size, stretch_size)
   var beams: List<Beam?> = List.filled(size, none), penalty = 0
   for at in 0..size {
+    invariant scanner_of(tracker) == scanner_of(old tracker) and beams.size == size
+    invariant are_near(scanner_of(tracker), beams, points)
+    invariant 0 <= penalty <= at * max_point_penalty
+
     if edit tracker is some(follower) {
       expected = follower.next_beam()
       if follower.place(points[at..]) is some(placed) {
@@ -152,7 +184,7 @@ fn try_tracker(take tracker: Tracker?, points: [Point]) -> Trial {
 
 // This begins well below one unit, so that a drifting estimate is noticed early.
 inline fn correction_penalty(excess: Int) -> Int {
-  sixteenths = u64(max(excess, 0) * 16 / unit)
+  sixteenths = u64(max(excess, 0) / (unit / 16))
   sixteenths.bit_width() + (sixteenths / 16).bit_width()
 }
 

@@ -41,6 +41,8 @@ pub type RecordCoder {
 
 pub fn RecordCoder.new() -> RecordCoder { RecordCoder {} }
 
+pub spec fn RecordCoder.scanner(self) -> Scanner? { @hits.map(hits => hits.scanner()) }
+
 // The pattern of the line that was last read.
 pub fn RecordCoder.pattern(self) -> [u8] { @patterns.pattern }
 
@@ -52,8 +54,8 @@ pub fn RecordCoder.put_hit(
   pattern: [u8],
 ) {
   require pattern.size <= max_line_size
+  proved require @can_code(:hit(beam, point, pattern))
   spec coded = (old self).coded(:hit(beam, point, pattern))
-  claim (old self).can_code(:hit(beam, point, pattern))
   claim encoder.decisions == old encoder.decisions + coded.decisions and self == coded.coder
 
   @put_kind(edit encoder, :hit)

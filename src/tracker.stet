@@ -5,6 +5,7 @@
 import ./grid { Grid, vector_of }
 import ./lines { Point }
 import ./scanner { Beam, Distance, Head, Scanner, beams_between, index_after, near_beams, unit }
+import ./sweeps { Heading }
 
 // How many of the following points may confirm a jump.
 const witnesses = 4
@@ -19,7 +20,7 @@ pub type Tracker {
   grid: Grid,
   head: Head,
   last: Beam = Beam { sweep: 0, index: 0 },
-  heading: Int = 1,
+  heading: Heading = 1,
 
   // How far the beams wander, as a standard deviation, and the distance at which they do.
   wander: Distance,

@@ -54,6 +54,8 @@ pub spec fn RecordCoder.coded(self, written: Written) -> Coded<RecordCoder> {
   opaque
 
   require @can_code(written)
+  claim result.coder.scanner()
+    == if written is :scanner(device) { some(device) } else { @scanner() }
 
   kind = @coded_kind(written.kind(), 0)
   body = kind.coder.coded_body(written)
@@ -86,6 +88,8 @@ spec fn RecordCoder.coded_body(self, written: Written) -> Coded<RecordCoder> {
   opaque
 
   require @can_code(written)
+  claim result.coder.scanner()
+    == if written is :scanner(device) { some(device) } else { @scanner() }
 
   match written {
     :hit(beam, point, _) => {
