@@ -55,6 +55,14 @@ pub fn Reader.new() -> Reader { Reader {} }
 pub fn Reader.read(edit self, input: [u8]) -> (Frame, Size) fails Damage {
   claim if succeeds { 0 < result.1 <= input.size }
 
+  // A frame is only accepted with the right checksum, which carries on from the frames before it.
+  claim if succeeds {
+    end = result.1 - checksum_size
+    input.le32(end) == @checksum
+      and @checksum == crc.crc32(old @checksum, input[..end])
+      and result.0.payload == input[end - result.0.payload.size..end]
+  }
+
   if not @has_begun and not input.starts_with(signature) { fail :not_an_archive }
   start = if @has_begun { 0 } else { signature.size }
   size = input.le32(start) else fail :cut_short

@@ -8,6 +8,14 @@ import ./records { Record }
 import ./summary
 import ./unpack
 
+// The only way that a file changes is by a save that's all or nothing, of an output that was found
+// not to be the input.
+claim never uses files except [files.read, io.save_or_print]
+
+claim before io.save_or_print(out, _) {
+  if out is some(path) { is_input(out: path) returned false }
+}
+
 // Shrinks a laser scan, written as lines of x, y and z, and restores it exactly.
 type Command =
   | pack(Files)    // turn a scan into an archive

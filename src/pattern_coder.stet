@@ -18,6 +18,7 @@ pub type PatternCoder {
   // This is indexed by the byte before, and then by a one followed by this byte's bits so far.
   next_bit: Box<[ByteOdds; 256]> = Box.of([[Odds.new(); 256]; 256]),
 }
+  claim @pattern.size <= max_line_size
 
 pub fn PatternCoder.new() -> PatternCoder { PatternCoder {} }
 

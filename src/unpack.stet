@@ -30,6 +30,11 @@ pub fn Unpacker.read_frame<E>(
 ) -> Size {
   claim if succeeds { 0 < result <= input.size }
 
+  // Nothing is decoded from a frame that hasn't passed its check.
+  claim before Unpacker.read_records(_, payload, _, _) {
+    any frames.Reader.read(_, _) returned checked { checked.0.payload == payload }
+  }
+
   (frame, size) = @frames.read(input)
   @is_finished = frame.payload.is_empty()
   if not @is_finished { @read_records(frame.payload, emit, observe) }

@@ -1,4 +1,4 @@
-import ./archives { unpack_all }
+import ./archives { pack_all, unpack_all }
 import ./frames { Frame }
 import ./range_coder { Encoder }
 
@@ -54,4 +54,53 @@ test "damaged records are refused, even if their frame's checksum was mended" {
   // The last few bytes are slack, and may change without changing the text.
   payload[each(0..120) * (payload.size - 8) / 120] ^= 0x10
   expect unpack_all(forge(payload, text)) fails :bad_record | :wrong_text
+}
+
+// Returns the archive's frames. The first has the signature too.
+fn frames_of(archive: [u8]) -> List<List<u8>> {
+  var reader = frames.Reader.new(), parts = List<List<u8>>(), at = 0
+  while at < archive.size {
+    size = reader.read(archive[at..]).1
+    parts.push(archive[at..at + size])
+    at += size
+  }
+
+  parts
+}
+
+// Returns the pieces of text that came out, and whether the archive was accepted.
+fn pieces_of(archive: [u8]) -> (List<List<u8>>, Bool) {
+  var unpacker = Unpacker.new(), pieces = List<List<u8>>(), at = 0
+  while not unpacker.is_finished {
+    at += unpacker.read_frame(archive[at..], piece => pieces.push(piece), _ => {}) catch _ {
+      return (pieces, false)
+    }
+  }
+
+  (pieces, true)
+}
+
+test "with a frame damaged, lost, repeated or moved, only the text before it comes out" {
+  batches = ["1 2 3\n", "4 5 6\n", "7 8 9\n", ""]
+  var parts = frames_of(pack_all(batches.join(""), 6))
+  expect parts.size == batches.size
+  at = each(0..3)
+  match each("flip", "lose", "repeat", "move") {
+    "flip" => parts[at][parts[at].size - 13] ^= 1
+    "lose" => _ = parts.remove(at)
+    "repeat" => parts.insert(at, parts[if at == 0 { 1 } else { at - 1 }])
+    else => parts.swap(at, at + 1)
+  }
+
+  (pieces, is_accepted) = pieces_of(parts.flat_map(part => part))
+  expect not is_accepted and pieces.flat_map(piece => piece) == batches[..at].join("").bytes
+}
+
+test "a frame that stands for a great deal of text comes out a little at a time" {
+  text = "{"x".repeat(999)}\n".repeat(1000)
+  archive = pack_all(text)
+  expect frames_of(archive).size == 2
+  (pieces, is_accepted) = pieces_of(archive)
+  expect is_accepted and pieces.flat_map(piece => piece) == text.bytes
+  expect pieces.all(piece => piece.size < (1 << 16) + 1000)
 }
