@@ -72,9 +72,23 @@ pub fn HitCoder.get(edit self, edit decoder: Decoder) -> Point? {
     }
   }
 
-  beam = try @get_beam(edit decoder)
-  ray = try @head.ray(beam)
+  ray = try @get_ray(edit decoder)
   @get_point(edit decoder, ray)
+}
+
+inline fn HitCoder.get_ray(edit self, edit decoder: Decoder) -> Ray? {
+  claim every beam: Beam {
+    if beam.index < (old self).scanner().beam_count {
+      spec coded = (old self).coded_ray(beam)
+      if (old decoder).expects(coded.decisions) {
+        result == (old self).scanner().ray(beam)
+          and self == coded.coder
+          and decoder.has_read(coded.decisions, old decoder)
+      }
+    }
+  }
+
+  @head.ray(try @get_beam(edit decoder))
 }
 
 inline fn HitCoder.put_point(

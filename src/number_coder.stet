@@ -11,6 +11,7 @@ const max_width = 62
 const learned_bits = 2
 
 pub type Number = Int where -(1 << max_width) < it < 1 << max_width
+type Magnitude = u64 where 0 < it < 1 << max_width
 type Width = Int where 1 <= it <= max_width
 
 type WidthOdds = [Odds; max_width]
@@ -34,10 +35,7 @@ pub fn NumberCoder.put(edit self, edit encoder: Encoder, number: Number) {
   if number == 0 { return }
 
   encoder.put(edit @is_negative, number < 0)
-  magnitude = u64(number.abs())
-  width = magnitude.bit_width()
-  put_width(edit @is_wider, edit encoder, width)
-  put_bits(edit @next_bit[width], edit encoder, magnitude, width)
+  @put_magnitude(edit encoder, u64(number.abs()))
 }
 
 pub fn NumberCoder.get(edit self, edit decoder: Decoder) -> Number {
@@ -52,9 +50,29 @@ pub fn NumberCoder.get(edit self, edit decoder: Decoder) -> Number {
   if decoder.get(edit @is_zero) { return 0 }
 
   is_negative = decoder.get(edit @is_negative)
-  width = get_width(edit @is_wider, edit decoder)
-  magnitude = get_bits(edit @next_bit[width], edit decoder, width)
+  magnitude = @get_magnitude(edit decoder)
   if is_negative { -magnitude } else { magnitude }
+}
+
+inline fn NumberCoder.put_magnitude(edit self, edit encoder: Encoder, magnitude: Magnitude) {
+  spec coded = (old self).coded_magnitude(magnitude)
+  claim encoder.decisions == old encoder.decisions + coded.decisions and self == coded.coder
+
+  width = magnitude.bit_width()
+  put_width(edit @is_wider, edit encoder, width)
+  put_bits(edit @next_bit[width], edit encoder, magnitude, width)
+}
+
+inline fn NumberCoder.get_magnitude(edit self, edit decoder: Decoder) -> Number {
+  claim every magnitude: Magnitude {
+    spec coded = (old self).coded_magnitude(magnitude)
+    if (old decoder).expects(coded.decisions) {
+      result == magnitude and self == coded.coder and decoder.has_read(coded.decisions, old decoder)
+    }
+  }
+
+  width = get_width(edit @is_wider, edit decoder)
+  get_bits(edit @next_bit[width], edit decoder, width)
 }
 
 inline fn put_width(edit is_wider: WidthOdds, edit encoder: Encoder, width: Width) {

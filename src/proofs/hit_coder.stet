@@ -11,10 +11,19 @@ pub spec fn HitCoder.coded(self, beam: Beam, point: Point) -> Coded<HitCoder> {
 
   ray = @scanner().ray(beam) else never
   distance = ray.distance_to(point[ray.main.axis]) else never
-  aimed = @coded_beam(beam)
-  turned = HitCoder { ..aimed.coder, head: aimed.coder.head.turned_to(beam.sweep) }
-  rest = turned.coded_point(ray, distance, point)
+  aimed = @coded_ray(beam)
+  rest = aimed.coder.coded_point(ray, distance, point)
   Coded { decisions: aimed.decisions + rest.decisions, coder: rest.coder }
+}
+
+spec fn HitCoder.coded_ray(self, beam: Beam) -> Coded<HitCoder> {
+  opaque
+
+  require beam.index < @scanner().beam_count
+  claim result.coder.scanner() == @scanner()
+
+  aimed = @coded_beam(beam)
+  Coded { ..aimed, coder: HitCoder { ..aimed.coder, head: @head.turned_to(beam.sweep) } }
 }
 
 spec fn HitCoder.coded_point(self, ray: Ray, distance: Distance, point: Point) -> Coded<HitCoder> {

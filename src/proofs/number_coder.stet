@@ -8,20 +8,23 @@ pub spec fn NumberCoder.coded(self, number: Number) -> Coded<NumberCoder> {
   coder.is_zero = @is_zero.after(number == 0)
   if number == 0 { return Coded { decisions: [@is_zero.decision(true)], coder } }
 
-  magnitude = u64(number.abs())
+  coder.is_negative = @is_negative.after(number < 0)
+  rest = coder.coded_magnitude(u64(number.abs()))
+  Coded {
+    decisions: [@is_zero.decision(false)] + [@is_negative.decision(number < 0)] + rest.decisions,
+    coder: rest.coder,
+  }
+}
+
+spec fn NumberCoder.coded_magnitude(self, magnitude: Magnitude) -> Coded<NumberCoder> {
+  opaque
+
   width = magnitude.bit_width()
   unary = coded_width(@is_wider, width, 1)
   bits = coded_bits(@next_bit[width], magnitude, width - 1)
-  coder.is_negative = @is_negative.after(number < 0)
-  coder.is_wider = unary.coder
+  var coder = NumberCoder { ..self, is_wider: unary.coder }
   coder.next_bit[width] = bits.coder
-  Coded {
-    decisions: [@is_zero.decision(false)]
-      + [@is_negative.decision(number < 0)]
-      + unary.decisions
-      + bits.decisions,
-    coder,
-  }
+  Coded { decisions: unary.decisions + bits.decisions, coder }
 }
 
 // A width that's known to be at least `least`.
