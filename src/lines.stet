@@ -74,7 +74,6 @@ inline fn read_numeral(line: [u8], from: Size) -> Numeral? {
         and 0 <= digits <= max_coordinate
         and 0 <= needed <= shown < at
       invariant needed == 0 or digits % 10 != 0
-      invariant shown > 0 or (at < line.size and line[at].is_digit())
       invariant line[first..at] == with_point(scaled(digits, shown - needed), shown)
 
       shown += 1
@@ -207,8 +206,6 @@ fn Splitter.point_of(self, numerals: [Numeral; 3]) -> Point? {
 
   var point: Point = [0; 3]
   for axis, numeral in numerals {
-    invariant every done in 0..axis { numerals[done].has_value(point[done], @places) }
-
     if numeral.needed > @places { return none }
     units = try with_zeros(numeral.digits, @places - numeral.needed)
     point[axis] = if numeral.is_negative { -units } else { units }
@@ -224,6 +221,8 @@ pub fn join(pattern: [u8], point: Point, places: Places, edit output: List<u8>) 
   var axis = 0
   for at, byte in pattern {
     invariant axis == min(letters_in(pattern[..at]), 3)
+
+    // So far, the output is what the pattern's first bytes stand for.
     invariant output == old output + joined(pattern[..at], point, places)
 
     if axis < 3 and byte is 'a'..='z' {
@@ -257,9 +256,7 @@ fn print_coordinate(
   // The digits are written backward, from the end of the buffer.
   var buffer = [u8('0'); 64], at = 64 - max(fewest_shown - shown, 0) - shown
   proof pads_with_zeros(rest, shown, max(fewest_shown - shown, 0))
-  prove buffer[at + shown..] == repeated_byte('0', max(fewest_shown - shown, 0))
   for index in reverse at..at + shown {
-    invariant rest <= max_coordinate
     invariant unsigned
       == if at < 64 { with_point(rest, index - at) + buffer[index..] } else { whole_part(rest) }
 
@@ -282,7 +279,6 @@ fn print_coordinate(
     if rest == 0 { break }
   }
 
-  prove unsigned == buffer[at..]
   if coordinate < 0 { output.push('-') }
   output.extend(buffer[at..])
 }

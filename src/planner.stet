@@ -140,9 +140,6 @@ fn better_trial(points: [Point], to_beat: Penalty, edit attempts: Size) -> Trial
   var best: Trial? = none, size = points.size
   plain_penalty = try_tracker(none, points).penalty
   loop {
-    invariant attempts_made() == old attempts - attempts
-    invariant if best is some(trial) { trial.suits(points) }
-
     if search.find_scanner(points[..size], edit attempts) is some(found) {
       trial = try_tracker(Tracker.new(found.grid, found.jitter, found.reach), points)
       if trial.penalty + switch_penalty < (best?.penalty else to_beat) * 4 / 5 { best = trial }
@@ -163,8 +160,6 @@ fn try_tracker(take tracker: Tracker?, points: [Point]) -> Trial {
   size = min(points.size, stretch_size)
   var beams: List<Beam?> = List.filled(size, none), penalty = 0
   for at in 0..size {
-    invariant scanner_of(tracker) == scanner_of(old tracker) and beams.size == size
-    invariant are_near(scanner_of(tracker), beams, points)
     invariant 0 <= penalty <= at * max_point_penalty
 
     if edit tracker is some(follower) {

@@ -76,7 +76,6 @@ fn put_placing(edit numbers: NumberCoder, edit encoder: Encoder, placing: Placin
     spec rest = coded_placing(numbers, placing, at)
 
     invariant encoder.decisions + rest.decisions == old encoder.decisions + whole.decisions
-    invariant rest.coder == whole.coder
 
     numbers.put(edit encoder, number)
   }
@@ -141,12 +140,7 @@ fn get_aiming(edit decoder: Decoder) -> Aiming {
 fn put_angle(edit encoder: Encoder, angle: Angle) {
   claim encoder.decisions == old encoder.decisions + coded_angle(angle, 64)
 
-  for position in reverse 0..64 {
-    invariant encoder.decisions + coded_angle(angle, position)
-      == old encoder.decisions + coded_angle(angle, 64)
-
-    encoder.put_even((angle >> position) & 1 == 1)
-  }
+  for position in reverse 0..64 { encoder.put_even((angle >> position) & 1 == 1) }
 }
 
 fn get_angle(edit decoder: Decoder) -> Angle {

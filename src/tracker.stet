@@ -122,9 +122,6 @@ fn Tracker.find(edit self, from: Beam, point: Point) -> Placement? {
   index = index_after(0, try @grid.beams_to(bearing.beam).round().to_int(0, count), count)
   var best: Placement? = none
   for step in [0, 1, -1] {
-    invariant @head.scanner == old @head.scanner
-    invariant if best is some(placed) { @accepts(placed, point) }
-
     sweep = i32.of(Int(from.sweep) + step) else continue
     placement = @try_beam(Beam { sweep, index }, point) else continue
     if @is_snug(placement) { return placement }

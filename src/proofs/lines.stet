@@ -133,7 +133,6 @@ proof fn keeps_other_bytes(pattern: [u8], more: [u8], point: Point, places: Plac
 
   if more.size > 0 {
     keeps_other_bytes(pattern, more[..more.size - 1], point, places)
-    prove (pattern + more)[..pattern.size + more.size - 1] == pattern + more[..more.size - 1]
   }
 }
 
@@ -152,5 +151,4 @@ proof fn adds_a_coordinate(
     == joined(pattern, point, places) + (kept + printed(point[letters_in(pattern)], places, fewest))
 
   keeps_other_bytes(pattern, kept, point, places)
-  prove longer[..longer.size - 1] == pattern + kept
 }

@@ -34,7 +34,6 @@ proof fn shift_widens(interval: Interval) {
   claim Int(interval.shifted().high) - interval.shifted().low > Int(interval.high) - interval.low
 
   prove interval.low >> 56 == interval.high >> 56
-  prove interval.shifted().low == (Int(interval.low) - (Int(interval.low >> 56) << 56)) * 256
   prove interval.shifted().high
     == (Int(interval.high) - (Int(interval.high >> 56) << 56)) * 256 + 255
 }
@@ -42,9 +41,6 @@ proof fn shift_widens(interval: Interval) {
 proof fn middle_is_inside(interval: Interval, chance: Chance) {
   require interval.low < interval.high
   claim interval.low <= interval.middle(chance) < interval.high
-
-  step = (interval.high - interval.low) >> chance_bits
-  prove step * chance <= step * (certainty - 1)
 }
 
 // The first eight bytes, as a number.
@@ -88,7 +84,6 @@ proof fn first_is_decided(interval: Interval, decisions: [Decision]) {
   claim narrowed.low <= narrowed.high and code == code_of(narrowed, decisions[1..])
   claim code.size >= 8 and decisions[0].bit == (front(code) <= interval.middle(decisions[0].chance))
 
-  middle_is_inside(interval, decisions[0].chance)
   code_is_inside(narrowed, decisions[1..])
 }
 
