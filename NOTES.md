@@ -2,7 +2,7 @@
 
 ## Open questions
 - SPEC.md gives no file format. A scan is taken to be text, with a point's x, y and z at the start of each line. Binary formats such as LAS come back exactly, but their points aren't read.
-- It speaks of one origin, so the scanner is taken to stand still. A profiler that's driven along the tunnel is stored exactly, but shrinks less.
+- It speaks of one origin, so the scanner is taken to stand still. A profiler that's driven along the tunnel is stored exactly, but shrinks less, and only a limited effort goes into fitting scanners to it.
 - It doesn't say how far is "too far from any beam". The rule that was chosen is below.
 
 ## Rules that must always hold

@@ -29,6 +29,15 @@ to a new station partway through the file. Headers and further columns are kept,
 A simulated scan of 41 million points (1.07 GB) became 17.5 MB. On one core, packing took 16 s and
 77 MB of memory, and unpacking took 7 s and under 2 MB. No real instrument's scan has been tried.
 
+An error in the angles is information that has to be stored. On a simulated scan of 334,000 points:
+
+| The scanner | Bits a point | Seconds to pack |
+|-|-|-|
+| has perfect angles | 4.0 | 0.3 |
+| is off by 8 arc seconds in each angle | 4.8 | 0.9 |
+| is off by 30 arc seconds | 7.1 | 1.5 |
+| is a profiler that moves 2 cm between sweeps | 14.4 | 6 |
+
 ## How it works
 | Step | In src/ |
 |-|-|
@@ -38,29 +47,50 @@ A simulated scan of 41 million points (1.07 GB) became 17.5 MB. On one core, pac
 | Turn a beam into a ray, with integer tables | angles, scanner |
 | Predict its distance from the last two sweeps | sweeps |
 | Store missed beams, the distance's error and two corrections | hit_coder |
-| Write it all down | records, pattern_coder, number_coder, range_coder, frames |
+| Write it all down | records, scanner_coder, pattern_coder, number_coder, range_coder, frames |
 
 Only the estimate uses floating point. It's stored as integers, and a poor one only costs bytes.
+src/proofs/ states each coder's format once, for the proofs of both its directions.
 
 ## What's proved, checked and tested
 **Proved**
-- No archive, however it was made, can crash the loop that unpacks it.
-- Decoding a point on a beam allocates no memory.
+- Joining a line's point and pattern gives back exactly the line that was split.
+- Any run of records is read back from a frame's bytes as it was written: points on beams, plain
+  points, patterns, other lines, units and scanners. That takes in the range, number, pattern,
+  scanner and hit coders. It holds whatever the coders have learned, and leaves both sides having
+  learned the same (`records_come_back`, in src/proofs/records.stet).
+- No input can crash the loop that packs it, unless the packer's own check fails (see below). No
+  archive, however it was made, can crash the loop that unpacks it. Neither proof covers running out
+  of memory, or says that the loop ends. `info` isn't covered.
+- However much the beams seem to wander, a point is never given a beam that it misses, on either of
+  the two other axes, by more than three units and a 256th of its distance. The proof measures that
+  from the program's own rays, and their geometry is only tested.
 - Storing or reading a plain point leaves the sweeps, and all else that predicts points on beams, as
   they were. Nor does it move the place where the packer looks for the next beam.
-- The packer's tracker never puts a point on a beam that it measures as further off than its tolerance.
-- A coordinate's error, added to its guess, gives exactly that coordinate.
+- The attempts at finding a scanner are limited. A stretch of 2,048 points earns just over four at
+  most, and no more than 150 are ever in hand. How long an attempt takes is only tested.
+- Decoding a point on a beam allocates no memory. The sweeps have one entry for each of the scanner's
+  beams, and the pattern that's held has at most 4,096 bytes.
+- No frame is decoded unless its CRC, which carries on from the frames before it, is right.
+- The program changes a file only by the library's all-or-nothing save, and only after asking whether
+  that file is the input. That the answer is right is only tested.
 
 **Checked on every run**
-- The whole round trip isn't proved. So `pack` unpacks each batch and compares it with the input
-  before writing it, and stops if they differ.
-- `unpack` checks each frame's CRC before decoding it, and the text's CRC afterward.
+- The whole round trip isn't proved: the loops that lead from lines to records to frames, and back,
+  are left out. So is the limit on a frame's size. `pack` therefore unpacks each batch and compares
+  it with the input before writing it, and stops if they differ or a frame is too large. It's proved
+  that no batch skips that comparison.
+- `unpack` checks the text's CRC after each frame.
 
 **Only tested**
-- That the scanner is found, that strays are told from other points, and how much a scan shrinks.
+- That the scanner is found, that good points are given their beams, and that strays nearer than the
+  limit above are still told from them.
+- How much a scan shrinks and how long it takes, with perfect angles (test/scan.sh) and with wobbling
+  ones, many stations or a moving profiler (test/rough_scans.py).
 - That unpacking as a whole takes no more memory for a longer scan (test/scan.sh).
-- That decoding doesn't vary: the tables and one stored archive are pinned. Only one kind of machine
-  has run those tests.
-- That damage is noticed, and that an output file is replaced whole or not at all.
+- That decoding doesn't vary. The tables, four stored archives (src/unpack.tests,
+  test/old_archives.sh) and made-up records for the format's corners (src/format.tests) are pinned.
+  Only one kind of machine has run those tests, though the last also passes as JavaScript and Wasm.
+- That the CRCs notice damage, and that an output file is replaced whole or not at all.
 
 slow/full_scan.sh repeats the large run above.

@@ -84,7 +84,8 @@ pub fn Planner.plan(edit self, points: [Point]) -> Plan {
   require points.size > 0
 
   // A point that's far from every beam is stored plainly.
-  claim result.beams.size > 0 and are_near(@scanner(), result.beams, points)
+  claim are_near(@scanner(), result.beams, points)
+  claim result.beams.size == min(points.size, stretch_size)
   claim @scanner() is none or @scanner() == (result.new_scanner else (old self).scanner())
 
   // Every attempt at a search is paid for, so their number is bounded by the number of stretches.
