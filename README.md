@@ -55,10 +55,10 @@ src/proofs/ states each coder's format once, for the proofs of both its directio
 ## What's proved, checked and tested
 **Proved**
 - Joining a line's point and pattern gives back exactly the line that was split.
-- Any run of records is read back from a frame's bytes as it was written: points on beams, plain
-  points, patterns, other lines, units and scanners. That takes in the range, number, pattern,
-  scanner and hit coders. It holds whatever the coders have learned, and leaves both sides having
-  learned the same (`records_come_back`, in src/proofs/records.stet).
+- Any run of records that the packer can write is read back from a frame's bytes as it was written:
+  points on beams, plain points, patterns, other lines, units and scanners. That takes in the range,
+  number, pattern, scanner and hit coders. It holds whatever the coders have learned, and leaves both
+  sides having learned the same (`records_come_back`, in src/proofs/records.stet).
 - No input can crash the loop that packs it, unless the packer's own check fails (see below). No
   archive, however it was made, can crash the loop that unpacks it. Neither proof covers running out
   of memory, or says that the loop ends. `info` isn't covered.
