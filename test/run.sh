@@ -43,6 +43,10 @@ for command in pack unpack info; do
   done
 done
 
+# Nor does standard output change the input.
+expect_exit 2 sh -c '"$PROGRAM" unpack scan.swp >> scan.swp'
+cmp original.swp scan.swp
+
 # A file that only has the same bytes isn't the input, and nor is a new one.
 for name in original.swp new.xyz; do
   expect_exit 0 "$PROGRAM" unpack -o $name < scan.swp
