@@ -12,6 +12,8 @@ import ./unpack
 // not to be the input.
 claim never uses files except [files.read, io.save_or_print]
 
+claim before io.save_or_print(_, _) { is_input returned false }
+
 claim before io.save_or_print(out, _) {
   if out is some(path) { is_input(out: path) returned false }
 }
