@@ -4,6 +4,7 @@
 - SPEC.md gives no file format. A scan is taken to be text, with a point's x, y and z at the start of each line. Binary formats such as LAS come back exactly, but their points aren't read.
 - It speaks of one origin, so the scanner is taken to stand still. A profiler that's driven along the tunnel is stored exactly, but shrinks less, and only a limited effort goes into fitting scanners to it.
 - It doesn't say how far is "too far from any beam". The rule that was chosen is below.
+- Two ways of writing over the input can't be stopped. In `cat a | sweep pack -o a`, the program can't tell which file the input is, so `a` becomes its own archive. In `sweep pack a > a`, the shell empties `a` before the program starts, and all it can do is fail. Should `-o` refuse any file that exists?
 
 ## Rules that must always hold
 1. I get back exactly the file that I packed: every coordinate, in the same order.
@@ -22,5 +23,5 @@
 - Memory is set aside for two sweeps of a full turn, even if the scanner covered less. A turn may have up to 2^20 beams, and finer scans are stored plainly.
 - It takes at least two sweeps to find a scanner. Where a station changes, a few thousand points may be stored plainly.
 - What `info` prints is an estimate. It may be far from the real scanner if the points are closer together than a unit, or only cover a small flat patch.
-- `-o` replaces an existing file, but never the input, whether that's named or comes by `< file`. Behind a pipe or `<>`, it can't tell which file the input is.
+- `-o` replaces an existing file. An output that's the input is refused, whether the command line names them or the shell opens them.
 - On standard output, `unpack` prints the frames before a damaged one, and then fails.

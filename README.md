@@ -72,8 +72,8 @@ src/proofs/ states each coder's format once, for the proofs of both its directio
 - Decoding a point on a beam allocates no memory. The sweeps have one entry for each of the scanner's
   beams, and the pattern that's held has at most 4,096 bytes.
 - No frame is decoded unless its CRC, which carries on from the frames before it, is right.
-- The program changes a file only by the library's all-or-nothing save, and only after asking whether
-  that file is the input. That the answer is right is only tested.
+- The program writes only to standard output or by the library's all-or-nothing save, and only after
+  asking whether that output is the input. That the answer is right is only tested.
 
 **Checked on every run**
 - The whole round trip isn't proved: the loops that lead from lines to records to frames, and back,

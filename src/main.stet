@@ -8,15 +8,11 @@ import ./records { Record }
 import ./summary
 import ./unpack
 
-// The only way that a file changes is by a save that's all or nothing, of an output that was found
-// not to be the input.
+// All that it writes is standard output or a save that's all or nothing, and only once that output
+// was found not to be the input.
 claim never uses files except [files.read, io.save_or_print]
 
-claim before io.save_or_print(_, _) { is_input returned false }
-
-claim before io.save_or_print(out, _) {
-  if out is some(path) { is_input(out: path) returned false }
-}
+claim before io.save_or_print(written, _) { is_input(out: written) returned false }
 
 // Shrinks a laser scan, written as lines of x, y and z, and restores it exactly.
 type Command =
@@ -73,16 +69,22 @@ fn describe_stream(edit reader: io.Reader) -> Text {
 // Opens the input, unless writing the output would replace it.
 fn Files.open(self) -> io.Reader {
   input = if @input is some(named) { named.path() } else { none }
-  if @out_path() is some(out) and is_input(out, input) { fail OutputIsInput {} }
+  if is_input(@out_path(), input) { fail OutputIsInput {} }
   io.reader_or_stdin(input)
 }
 
-// With no named input, the shell may still have opened `out` as standard input.
-fn is_input(out: Path, input: Path?) -> Bool {
-  if input is some(named) { return io.is_same_file(named, out) }
+// None stands for a standard stream, which the shell may have opened on any file.
+fn is_input(out: Path?, input: Path?) -> Bool {
+  source = (if input is some(named) { io.stat(named) } else { stat_stdin() }) else return false
+  target = io.stat(out else "/dev/stdout") else return false
 
-  :ok(redirected) = Stdin.stat_file() else return false
-  io.stat(out) is some(existing) and existing.is_same_file(redirected)
+  // What's written to a terminal or a socket isn't what's read from it.
+  source.is_same_file(target) and source.kind is not (:char_device | :socket)
+}
+
+// The port works where there's no /dev, but not for a file that's partly read or open for writing.
+fn stat_stdin() -> io.Stat? {
+  if Stdin.stat_file() is :ok(redirected) { redirected } else { io.stat("/dev/stdin") }
 }
 
 fn Files.out_path(self) -> Path? { (try @out).path() }
