@@ -96,3 +96,20 @@ test "a plain scan takes two attempts, and a search stops when they run out" {
   expect (find_scanner(points, edit attempts) is not none) == (allowed >= 2)
   expect attempts == if allowed >= 2 { allowed - 2 } else { allowed }
 }
+
+fn expect_recovered(rig: Rig) {
+  found = search_fully(rig.points()) else panic("no scanner was found")
+  expect (found.grid.pose.origin - rig.origin).length() < 1.0
+  expect (found.grid.beam_step.to_degrees() / rig.beam_step - 1.0).abs() < 1e-3
+  expect (found.grid.sweep_step.to_degrees() / rig.sweep_step - 1.0).abs() < 1e-2
+}
+
+test "a fine scan that misses one beam in ten is recovered" {
+  expect_recovered(Rig {
+    sweeps: 20,
+    sweep_step: 0.036,
+    beams: 4000,
+    beam_step: 0.036,
+    missed: 0.1,
+  })
+}
