@@ -113,3 +113,18 @@ test "a fine scan that misses one beam in ten is recovered" {
     missed: 0.1,
   })
 }
+
+// Each scan is as wide as one batch of a whole scan with its step, but has only 20 of the sweeps.
+test "the scanner is recovered at any step, with up to a fifth of its beams missed" {
+  set_time_limit(120s)
+  (beam_step, beams, width) =
+    each((0.036, 4000, 6.0), (0.072, 2000, 24.0), (0.15, 1000, 100.0), (0.3, 500, 360.0))
+  expect_recovered(Rig {
+    sweeps: 20,
+    first_sweep: each(0.0, 45.0, 90.0),
+    sweep_step: width / 20.0,
+    beams,
+    beam_step,
+    missed: each(0.05, 0.1, 0.2),
+  })
+}
