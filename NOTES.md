@@ -22,6 +22,6 @@
 - A line is kept as text, and not as a point, if a coordinate has an exponent, a leading zero as in 07, over 15 digits, or more decimal places than 9 or than 99% of the points around it need.
 - Memory is set aside for two sweeps of a full turn, even if the scanner covered less. A turn may have up to 2^20 beams, and finer scans are stored plainly.
 - It takes at least two sweeps to find a scanner. Where a station changes, a few thousand points may be stored plainly.
-- What `info` prints is an estimate. It may be far from the real scanner if the points are closer together than a unit, or only cover a small flat patch.
+- What `info` prints is an estimate. It may be far from the real scanner if the points are only about a unit apart or closer, if they only cover a small flat patch, or if over a fifth of the beams are missed.
 - `-o` replaces an existing file. An output that's the input is refused, whether the command line names them or the shell opens them.
 - On standard output, `unpack` prints the frames before a damaged one, and then fails.

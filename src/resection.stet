@@ -6,6 +6,7 @@
 // further and further apart then sharpen it, each round being good enough to count the next one's
 // steps.
 
+import math { tau }
 import vectors { vec3 }
 import ./fit { Dual, Fit, Residual, median, sight }
 import ./grid { Grid, Pose, Vector, vector_of }
@@ -20,6 +21,10 @@ const compass: [Vector; 3] = [vec3(1.0, 0.0, 0.0), vec3(0.0, 1.0, 0.0), vec3(0.0
 const fewest_pairs = 16
 const rough_pairs = 200
 const sharp_pairs = 1000
+const counted_pairs = 300
+
+// Fewer points than this could line up by chance.
+const shortest_run = 16
 
 pub data Pair { from: Vector, to: Vector }
 
@@ -46,10 +51,14 @@ fn pairs_of(points: [Point], stride: Int, count: u16) -> List<Pair> {
 
 // Compares a pair with the nearest number of beam steps from 1 to `max_steps`, in either direction.
 pub fn pair_residual(guess: Grid, pair: Pair, max_steps: F64) -> Residual {
+  residual_between(guess, pair, 1.0, max_steps)
+}
+
+fn residual_between(guess: Grid, pair: Pair, min_steps: F64, max_steps: F64) -> Residual {
   from = sight(guess.pose, pair.from, 0.0)
   to = sight(guess.pose, pair.to, from.sweep.angle.value)
   along = from.beam.to(to.beam)
-  steps = (along.angle.value.abs() / guess.beam_step).round().clamp(1.0, max_steps)
+  steps = (along.angle.value.abs() / guess.beam_step).round().clamp(min_steps, max_steps)
   Residual {
     along: along.past(
       Dual { value: 0.0 }.plus(
@@ -66,6 +75,7 @@ pub data Resection {
   grid: Grid,
   misfit: F64,
   reach: F64,    // A typical distance.
+  spacing: F64,  // The typical gap between the beams of a rough pair, where they land.
   stride: Size,  // Points that are this far apart in the scan are usually in the same sweep.
 }
 
@@ -93,9 +103,11 @@ pub fn rough_answers(points: [Point], upright: scanner.Axis) -> List<Resection> 
   best_few(answers + restarted)
 }
 
+// A wrong origin that sees the wall at a slant shrinks the misfit and the spacing alike. So answers
+// are ranked by the ratio of the two.
 fn best_few(answers: [Resection]) -> List<Resection> {
   var different = List<Resection>()
-  for answer in answers.sorted_by(answer => answer.misfit) {
+  for answer in answers.sorted_by(answer => answer.misfit / answer.spacing) {
     if different.size < 4 and not different.any(other => other.is_like(answer)) {
       different.push(answer)
     }
@@ -164,7 +176,7 @@ fn reach_of(pairs: [Pair], origin: Vector) -> F64 {
   median(pairs.map(pair => (pair.from - origin).length()))
 }
 
-// Supposes that no beams were missed between the points of a pair.
+// Supposes that no beams were missed between the points of a pair. `recounted` makes up for that.
 fn rough_answer(pose: Pose, pairs: [Pair], stride: Size) -> Resection? {
   require pairs.size > 0
 
@@ -188,6 +200,7 @@ fn rough_answer(pose: Pose, pairs: [Pair], stride: Size) -> Resection? {
     grid: Grid { ..found, beam_step: found.beam_step / F64(stride) },
     misfit,
     reach: reach_of(pairs, found.pose.origin),
+    spacing: step,
     stride,
   }
 }
@@ -197,8 +210,60 @@ fn arc_of(pose: Pose, pair: Pair) -> fit.Arc {
   from.beam.to(sight(pose, pair.to, from.sweep.angle.value).beam)
 }
 
+// A pair, and how many beam steps lead from one of its points to the other.
+data Span { pair: Pair, steps: F64 }
+
+// Where points are close together, a rough answer's pairs are several points apart, and so they
+// take in missed beams. That blurs its pose and stretches its step. This fits it again, to pairs
+// whose steps have been counted.
+fn recounted(rough: Resection, points: [Point]) -> Resection {
+  if rough.stride < 2 or rough.misfit < 1.5 * fit.rounding_misfit { return rough }
+
+  pose = rough.grid.pose
+  stride = max(rough.stride, shortest_run)
+  spans = spread(max(points.size - stride, 0), counted_pairs)
+    .map(at => span_of(pose, points[at..at + stride + 1]))
+  if spans.size < fewest_pairs { return rough }
+
+  beam_step = median(spans.map(span => arc_of(pose, span.pair).angle.value.abs() / span.steps))
+  if not (beam_step > 0.0) { return rough }
+
+  Fit { grid: found, misfit } = fit.improve(
+    Grid { ..rough.grid, beam_step },
+    spans,
+    rough.reach,
+    30,
+    (guess, span) => residual_between(guess, span.pair, span.steps, span.steps),
+  )
+  if misfit < 0.7 * rough.misfit { Resection { ..rough, grid: found, misfit } } else { rough }
+}
+
+// Counts the steps from a run's first point to its last. The right count makes a comb that all its
+// points line up with, even if the pose is some way off. Twice that count would too, so this only
+// tries those that have under half of the beams missed.
+fn span_of(pose: Pose, run: [Point]) -> Span {
+  require run.size > 0
+
+  last = run.size - 1
+  pair = Pair { from: vector_of(run[0]), to: vector_of(run[last]) }
+  first = pose.bearing(pair.from, 0.0)
+  turns = run.map(
+    point => grid.shorter_way(pose.bearing(vector_of(point), first.sweep).beam - first.beam)
+  )
+
+  var best = last, best_score = 0.0
+  for steps in last..2 * last {
+    rate = tau * F64(steps) / turns[last]
+    score = turns.sum(turn => (rate * turn).cos()).hypot(turns.sum(turn => (rate * turn).sin()))
+    if score > best_score { (best, best_score) = (steps, score) }
+  }
+
+  Span { pair, steps: F64(best) }
+}
+
 // Doubles the stride until many pairs straddle two sweeps, which shows as a worse fit.
-pub fn sharpened(rough: Resection, points: [Point]) -> Resection {
+pub fn sharpened(answer: Resection, points: [Point]) -> Resection {
+  rough = recounted(answer, points)
   var sharp = Resection { ..rough, misfit: F64.max_value() }, stride = rough.stride
   while stride == rough.stride or F64(stride) * sharp.grid.beam_step < 0.8 {
     pairs = pairs_of(points, stride, sharp_pairs)

@@ -128,3 +128,19 @@ test "the scanner is recovered at any step, with up to a fifth of its beams miss
     missed: each(0.05, 0.1, 0.2),
   })
 }
+
+// So thin a slice of a fan is nearly a slice of a cone too, so this doesn't ask for its sweep step.
+test "the origin of a thin slice is found, with a fifth of its beams missed" {
+  (step, beams) = each((0.036, 4000), (0.072, 2000), (0.15, 1000))
+  rig = Rig {
+    sweeps: 20,
+    first_sweep: each(0.0, 45.0, 90.0),
+    sweep_step: step,
+    beams,
+    beam_step: step,
+    missed: 0.2,
+  }
+
+  found = search_fully(rig.points()) else panic("no scanner was found")
+  expect (found.grid.pose.origin - rig.origin).length() < 1.0
+}

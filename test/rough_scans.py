@@ -40,6 +40,7 @@ for name, text, most_bits, most_time in [
     ("30 arc seconds of wobble", scan("--step 0.4 --wobble 30"), 7.4, 15),
     ("four stations that wobble", stations(4, "--step 0.7 --wobble 8"), 5.6, 25),
     ("twelve small stations", stations(12, "--step 2"), 7.2, 45),
+    ("fine steps, 30% missed", scan("--step 0.036 --azimuth 45 50 --missed 0.3"), 5.0, 15),
     ("a profiler", scan("--step 0.4 --advance 0.02"), 15.0, 60),
 ]:
     bits, seconds = pack(text)
