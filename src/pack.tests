@@ -86,7 +86,7 @@ test "a full frame has room for the dearest line that there could be" {
 test "a scan whose missed beams are written as zeros takes under seven bits a line" {
   var points = Rig { missed: 0.0 }.points(), rng = random.new(1)
   for edit point in points {
-    if rng.chance(0.4) { point = [0; 3] }
+    if rng.chance(0.35) { point = [0; 3] }
   }
 
   expect 8 * expect_round_trip(text_of(points)) < 7 * points.size

@@ -90,3 +90,36 @@ test "with no credits there's no search, but a scan is found once some have been
 
   expect stretches >= 2 * attempt_price / unserved_earnings
 }
+
+// The filler is zero, or the scanner's own origin once a scan has been moved to the site's grid.
+test "fillers for missed beams cost the other points nothing, wherever they fall" {
+  rig = Rig { missed: 0.0, sweeps: 100 }
+  filler: Point = each([0, 0, 0], [512_345_678, 5_412_345_679, 431_500])
+  layout = each("scattered", "in each sweep", "in long runs", "at the start")
+  var points = List<Point>(), rng = random.new(1)
+  for at, point in rig.points() {
+    run = match layout {
+      "scattered" => Int(rng.chance(0.6))
+      "in each sweep" => if at % rig.beams == 0 { 2 * rig.beams } else { 0 }
+      "in long runs" => if at % 3000 == 2999 { 3 * stretch_size } else { 0 }
+      else => if at == 0 { 20 * stretch_size } else { 0 }
+    }
+
+    points.grow_by(run, filler)
+    points.push(point)
+  }
+
+  var planner = Planner.new(), beams = List<Beam?>()
+  while beams.size < points.size {
+    beams.extend(planner.plan(points[beams.size..]).beams)
+    expect planner.finding.wait == shortest_wait  // No search for a station has failed.
+  }
+
+  // The first point of a sweep is a jump, and fillers may crowd out its witnesses.
+  var lost = 0
+  for at, point in points {
+    if point == filler { expect beams[at] is none } else { lost += Int(beams[at] is none) }
+  }
+
+  expect lost <= rig.sweeps / 10
+}
