@@ -24,8 +24,9 @@ archive, and with 2 for a wrong command line or a file that it can't read or wri
 Any file comes back byte for byte. It shrinks well if each line begins with x, y and z, parted by
 spaces, tabs, commas or semicolons, in the order that they were measured. The scanner may lean any
 way, sweep in elevation or in azimuth, go back and forth, miss a fifth of its beams, and move to a
-new station partway through the file. With up to 40% missed, it's usually still found. Headers and
-further columns are kept, as ordinary text.
+new station partway through the file. With up to 40% missed, it's usually still found. A missed beam
+may be left out, or written as one fixed point such as `0 0 0`. Headers and further columns are kept,
+as ordinary text.
 
 A simulated scan of 41 million points (1.07 GB) became 17.5 MB. On one core, packing took 16 s and
 77 MB of memory, and unpacking took 7 s and under 2 MB. No real instrument's scan has been tried.

@@ -4,6 +4,7 @@
 // drifts off as a long scan goes on. So the points are judged a stretch at a time.
 
 import ./lines { Point }
+import ./resection { spread }
 import ./scanner { Beam, Scanner, unit }
 import ./search { attempts_made }
 import ./tracker { Tracker, is_near }
@@ -18,6 +19,10 @@ const switch_penalty = 100
 // A stretch's penalty. No point's is above two for each bit of an Int, and a few more.
 const max_point_penalty = 2 * 64 + jump_penalty
 type Penalty = Int where 0 <= it <= stretch_size * max_point_penalty
+
+// Some exporters write a filler, such as 0 0 0, for each missed beam. A point is taken for one if
+// it's the same as the point this many before it.
+const filler_lag = 32
 
 // A stretch's penalty has to be above this to be worth a search.
 const tolerable_penalty = 500
@@ -138,10 +143,11 @@ fn better_trial(points: [Point], to_beat: Penalty, edit attempts: Size) -> Trial
   claim attempts_made() == old attempts - attempts
   claim if result is some(trial) { trial.suits(points) }
 
-  var best: Trial? = none, size = points.size
+  measured = without_filler(points)
+  var best: Trial? = none, size = measured.size
   plain_penalty = try_tracker(none, points).penalty
   loop {
-    if search.find_scanner(points[..size], edit attempts) is some(found) {
+    if search.find_scanner(measured[..size], edit attempts) is some(found) {
       trial = try_tracker(Tracker.new(found.grid, found.jitter, found.reach), points)
       if trial.penalty + switch_penalty < (best?.penalty else to_beat) * 4 / 5 { best = trial }
 
@@ -153,6 +159,14 @@ fn better_trial(points: [Point], to_beat: Penalty, edit attempts: Size) -> Trial
     if size <= stretch_size { return best }
     size = max(size / 6, stretch_size)
   }
+}
+
+// Leaves out a point that turns up all through the scan. A search would take it for many strays.
+fn without_filler(points: [Point]) -> List<Point> {
+  samples = spread(points.size, 256).map(at => points[at])
+  filler =
+    samples.first_where(point => samples.count(other => other == point) >= 4) else return points
+  points.filter(point => point != filler)
 }
 
 fn try_tracker(take tracker: Tracker?, points: [Point]) -> Trial {
@@ -171,6 +185,9 @@ fn try_tracker(take tracker: Tracker?, points: [Point]) -> Trial {
         continue
       }
     }
+
+    // No scanner could make a filler cheaper, so it's no reason to search for one.
+    if at >= filler_lag and points[at] == points[at - filler_lag] { continue }
 
     penalty += step_penalty(points[max(at - 1, 0)], points[at])
   }
