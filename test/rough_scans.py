@@ -2,6 +2,7 @@
 """Packs scans that no perfect scanner made, and checks their size and the work that it takes."""
 
 import os
+import random
 import resource
 import subprocess
 import sys
@@ -31,7 +32,15 @@ def stations(count, options):
     return b"".join(scan(f"{options} --origin {20 * n} 5310.8846 412.5031") for n in range(count))
 
 
-# Times are counted in this one's, so that a slower machine passes too. The limits are about three
+def with_bursts(text):
+    """Shuffles a third of every 6,000 lines, so that the scanner is lost and found again and again."""
+    lines, rng = text.splitlines(keepends=True), random.Random(1)
+    for at in range(4000, len(lines) - 2000, 6000):
+        lines[at : at + 2000] = rng.sample(lines[at : at + 2000], 2000)
+    return b"".join(lines)
+
+
+# Times are counted in this one's, so that a slower machine passes too. The limits are two or three
 # times what was measured. Before searches were rationed, the profiler took over 500.
 _, perfect_seconds = pack(scan("--step 0.4"))
 
@@ -41,6 +50,7 @@ for name, text, most_bits, most_time in [
     ("four stations that wobble", stations(4, "--step 0.7 --wobble 8"), 5.6, 25),
     ("twelve small stations", stations(12, "--step 2"), 7.2, 45),
     ("fine steps, 30% missed", scan("--step 0.036 --azimuth 45 50 --missed 0.3"), 5.0, 15),
+    ("bursts of junk", with_bursts(scan("--step 0.15")), 14.0, 70),
     ("a profiler", scan("--step 0.4 --advance 0.02"), 15.0, 60),
 ]:
     bits, seconds = pack(text)
