@@ -93,9 +93,9 @@ pub fn Planner.plan(edit self, points: [Point]) -> Plan {
   claim result.beams.size == min(points.size, stretch_size)
   claim @scanner() is none or @scanner() == (result.new_scanner else (old self).scanner())
 
-  // Every attempt at a search is paid for, so their number is bounded by the number of stretches.
-  claim attempt_price * attempts_made() + @credits()
-    <= (old self).credits() + served_earnings + refining_earnings
+  // Every attempt at a search is paid for. A stretch earns 3/16 of one, and a new scanner 75.
+  claim 16 * attempts_made() + @credits()
+    <= (old self).credits() + 3 + if result.new_scanner is none { 0 } else { 16 * 75 }
 
   var trial = try_tracker(@tracker, points), new_scanner: Scanner? = none
   is_served =
