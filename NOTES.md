@@ -18,7 +18,7 @@
 - A unit is the last decimal place that the file's points need, such as a millimeter.
 - A point is too far from a beam if it's more than two units outside what rounding explains. If all the scanner's beams are seen to wander, that widens by six standard deviations, and in proportion for points beyond the typical distance, but never by more than a 256th of the point's distance.
 - A point is also stored plainly if it's at the origin, more than 2^36 units from it, or on a distant beam from which none of the next four points carries on.
-- Searching for scanners is rationed. After a long run of points that no scanner explains, such as a profiler's, the next station may be found late, and about as many points again may be stored plainly, up to a million.
+- Searching for scanners is rationed. After a long run of points that no scanner explains, such as a profiler's, the next station may be found late, and about as many points again may be stored plainly, up to a million. After many short runs, it may be some tens of thousands.
 - A line is kept as text, and not as a point, if a coordinate has an exponent, a leading zero as in 07, over 15 digits, or more decimal places than 9 or than 99% of the points around it need.
 - Memory is set aside for two sweeps of a full turn, even if the scanner covered less. A turn may have up to 2^20 beams, and finer scans are stored plainly.
 - It takes at least two sweeps to find a scanner. Where a station changes, a few thousand points may be stored plainly.

@@ -69,8 +69,9 @@ src/proofs/ states each coder's format once, for the proofs of both its directio
   from the program's own rays, and their geometry is only tested.
 - Storing or reading a plain point leaves the sweeps, and all else that predicts points on beams, as
   they were. Nor does it move the place where the packer looks for the next beam.
-- The attempts at finding a scanner are limited. A stretch of 2,048 points earns just over four at
-  most, and no more than 150 are ever in hand. How long an attempt takes is only tested.
+- The attempts at finding a scanner are limited. Beyond those that it starts with, the packer gets 75
+  for each scanner that it adopts, and three for every 16 stretches of up to 2,048 points. How long an
+  attempt takes, and how many scanners are adopted, is only tested.
 - Decoding a point on a beam allocates no memory. The sweeps have one entry for each of the scanner's
   beams, and the pattern that's held has at most 4,096 bytes.
 - No frame is decoded unless its CRC, which carries on from the frames before it, is right.
@@ -88,7 +89,7 @@ src/proofs/ states each coder's format once, for the proofs of both its directio
 - That the scanner is found, that good points are given their beams, and that strays nearer than the
   limit above are still told from them.
 - How much a scan shrinks and how long it takes, with perfect angles (test/scan.sh) and with wobbling
-  ones, many stations or a moving profiler (test/rough_scans.py).
+  ones, many stations, bursts of junk or a moving profiler (test/rough_scans.py).
 - That unpacking as a whole takes no more memory for a longer scan (test/scan.sh).
 - That decoding doesn't vary. The tables, four stored archives (src/unpack.tests,
   test/old_archives.sh) and made-up records for the format's corners (src/format.tests) are pinned.

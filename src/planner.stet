@@ -36,9 +36,11 @@ const longest_wait = 512
 const attempt_price = 16
 const max_credits = 75 * attempt_price
 
-// What a stretch earns. One that a scanner serves has saved enough to pay for finding the next.
+// What a stretch earns. One that a scanner serves has saved enough to pay for finding the next, but
+// that comes out of the scanner's reward, or else one that's often lost would pay for no end of
+// searches.
 const served_earnings = 4 * attempt_price
-const unserved_earnings = 2
+const steady_earnings = 2
 const refining_earnings = 1
 
 // How to store a stretch of points. Each has a beam, or else is stored plainly.
@@ -74,6 +76,7 @@ type Pacer {
 // so that it can't hold up the search for the next station.
 pub type Planner {
   tracker: Tracker? = none,
+  reward: Credits = 0,  // What the scanner may still earn by serving stretches.
   finding: Pacer = Pacer { credits: max_credits },
   refining: Pacer = Pacer { credits: 8 * attempt_price },
 }
@@ -82,7 +85,7 @@ pub fn Planner.new() -> Planner { Planner {} }
 
 pub spec fn Planner.scanner(self) -> Scanner? { scanner_of(@tracker) }
 
-spec fn Planner.credits(self) -> Int { @finding.credits + @refining.credits }
+spec fn Planner.credits(self) -> Int { @finding.credits + @refining.credits + @reward }
 
 // Plans the first stretch of the points. The rest are there to search, and to confirm jumps.
 pub fn Planner.plan(edit self, points: [Point]) -> Plan {
@@ -100,7 +103,9 @@ pub fn Planner.plan(edit self, points: [Point]) -> Plan {
   var trial = try_tracker(@tracker, points), new_scanner: Scanner? = none
   is_served =
     trial.penalty <= tolerable_penalty or trial.penalty < try_tracker(none, points).penalty * 2 / 3
-  @finding.earn(if is_served { served_earnings } else { unserved_earnings })
+  payout = if is_served { min(served_earnings, @reward) } else { 0 }
+  @reward -= payout
+  @finding.earn(max(payout, steady_earnings))
   @refining.earn(refining_earnings)
   if is_served { @finding = Pacer { credits: @finding.credits } }
 
@@ -108,6 +113,7 @@ pub fn Planner.plan(edit self, points: [Point]) -> Plan {
   if pacer.search(points, trial.penalty) is some(better) {
     new_scanner = better.tracker.map(follower => follower.scanner())
     trial = better
+    @reward = if new_scanner is none { 0 } else { max_credits }
     @refining = Pacer { credits: @refining.credits }
   }
 

@@ -88,7 +88,7 @@ test "with no credits there's no search, but a scan is found once some have been
     expect stretches <= 32
   }
 
-  expect stretches >= 2 * attempt_price / unserved_earnings
+  expect stretches >= 2 * attempt_price / steady_earnings
 }
 
 // The filler is zero, or the scanner's own origin once a scan has been moved to the site's grid.
