@@ -20,7 +20,7 @@ pub type Point = [Coordinate; 3]
 // How many decimal places one unit stands for.
 pub type Places = Int where 0 <= it <= max_places
 
-type ShownPlaces = Int where 0 <= it <= 25
+pub type ShownPlaces = Int where 0 <= it <= 25
 
 const separators = ascii_set(" \t,;+")
 
@@ -91,7 +91,32 @@ inline fn read_numeral(line: [u8], from: Size) -> Numeral? {
   Numeral { start, end: at, is_negative, digits, shown, needed }
 }
 
-inline fn with_zeros(digits: Int, count: Int) -> Coordinate? {
+pub type Digits = Int where 0 <= it <= max_coordinate
+pub type FigurePlaces = u8 where it <= 25
+
+// A number that isn't a coordinate, and so has no unit but its own. Its parts are a Numeral's.
+pub data Figure { is_negative: Bool, digits: Digits, needed: FigurePlaces, shown: FigurePlaces }
+
+// Returns none unless the whole field is a number, which printing would spell the same way.
+pub fn read_figure(field: [u8]) -> Figure? {
+  claim if result is some(figure) { figure.spelling() == field and field.size > 0 }
+
+  numeral = try read_numeral(field, 0)
+  if numeral.start > 0 or numeral.end < field.size { return none }
+
+  Numeral { is_negative, digits, needed, shown, .. } = numeral
+  proof drops_zeros(digits, needed, 0, shown)
+  Figure { is_negative, digits, needed: u8(needed), shown: u8(shown) }
+}
+
+pub fn Figure.print(self, edit output: List<u8>) {
+  claim output == old output + @spelling()
+
+  if @is_negative { output.push('-') }
+  print_coordinate(@digits, @needed, @shown, edit output)
+}
+
+pub inline fn with_zeros(digits: Int, count: Int) -> Coordinate? {
   proved require 0 <= digits <= max_coordinate and count >= 0
   claim if result is some(units) { units == scaled(digits, count) }
 
@@ -236,7 +261,7 @@ pub fn join(pattern: [u8], point: Point, places: Places, edit output: List<u8>) 
 
 fn print_coordinate(
   coordinate: Coordinate,
-  places: Places,
+  places: ShownPlaces,
   fewest_shown: ShownPlaces,
   edit output: List<u8>,
 ) {

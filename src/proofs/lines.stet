@@ -39,6 +39,12 @@ spec fn printed(coordinate: Int, places: Int, fewest: Int) -> [u8] {
   if coordinate < 0 { ['-'] + unsigned } else { unsigned }
 }
 
+pub spec fn Figure.spelling(self) -> [u8] {
+  opaque
+
+  (if @is_negative { ['-'] } else { [] }) + printed(@digits, @needed, @shown)
+}
+
 spec fn letters_in(pattern: [u8]) -> Int { pattern.count(byte => byte is 'a'..='z') }
 
 // The line that a pattern and a point stand for.
