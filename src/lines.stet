@@ -179,7 +179,7 @@ pub fn Splitter.new(places: Places) -> Splitter { Splitter { places } }
 pub fn Splitter.split(edit self, line: [u8], edit pattern: List<u8>) -> Point? {
   // Joining undoes splitting.
   claim if result is some(point) {
-    joined(pattern, point, @places) == line
+    joined(pattern, point, @places) == line and letters_in(pattern) >= 3
   } else {
     pattern == line
   }
@@ -237,6 +237,21 @@ fn Splitter.point_of(self, numerals: [Numeral; 3]) -> Point? {
   }
 
   point
+}
+
+// Returns how much of a pattern there is up to and including the letter for z.
+pub fn point_end(pattern: [u8]) -> Size {
+  claim result == end_of_point(pattern)
+
+  var letters = 0
+  for at, byte in pattern {
+    invariant letters == letters_in(pattern[..at]) < 3
+
+    letters += Int(byte is 'a'..='z')
+    if letters == 3 { return at + 1 }
+  }
+
+  pattern.size
 }
 
 // Appends the line that was split into this pattern and point.

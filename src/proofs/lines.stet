@@ -45,7 +45,18 @@ pub spec fn Figure.spelling(self) -> [u8] {
   (if @is_negative { ['-'] } else { [] }) + printed(@digits, @needed, @shown)
 }
 
-spec fn letters_in(pattern: [u8]) -> Int { pattern.count(byte => byte is 'a'..='z') }
+pub spec fn letters_in(pattern: [u8]) -> Int { pattern.count(byte => byte is 'a'..='z') }
+
+// The size of the shortest start of the pattern that has three letters, or else of all of it.
+pub spec fn end_of_point(pattern: [u8]) -> Int {
+  claim 0 <= result <= pattern.size
+  claim letters_in(pattern[..result]) == min(letters_in(pattern), 3)
+  claim result == 0 or letters_in(pattern[..result - 1]) < 3
+
+  if pattern.size == 0 { return 0 }
+  before = pattern[..pattern.size - 1]
+  if letters_in(before) >= 3 { end_of_point(before) } else { pattern.size }
+}
 
 // The line that a pattern and a point stand for.
 pub spec fn joined(pattern: [u8], point: Point, places: Places) -> [u8] {
@@ -157,4 +168,24 @@ proof fn adds_a_coordinate(
     == joined(pattern, point, places) + (kept + printed(point[letters_in(pattern)], places, fewest))
 
   keeps_other_bytes(pattern, kept, point, places)
+}
+
+// What follows z is only text, and may be swapped for any other.
+pub proof fn ends_with_z(pattern: [u8], other: [u8], point: Point, places: Places) {
+  require letters_in(pattern) >= 3
+
+  spec end = end_of_point(pattern)
+  claim end_of_point(pattern[..end] + other) == end
+  claim joined(pattern, point, places) == joined(pattern[..end], point, places) + pattern[end..]
+
+  keeps_its_end(pattern[..end], other)
+  keeps_other_bytes(pattern[..end], pattern[end..], point, places)
+}
+
+proof fn keeps_its_end(pattern: [u8], more: [u8]) {
+  require letters_in(pattern) >= 3
+  decreases more.size
+  claim end_of_point(pattern + more) == end_of_point(pattern)
+
+  if more.size > 0 { keeps_its_end(pattern, more[..more.size - 1]) }
 }

@@ -1,0 +1,220 @@
+// Takes the further numbers out of a point's line, and puts them back.
+//
+// What's left is the line's pattern, as in lines.stet, except that names may come before x. So
+// "7,1.500,-2.031,0.250,bolt,  64\n" has the pattern ",d,d,d,bolt,\n", and the row 7, a name, 64.
+
+part proofs/rows
+
+import ./lines { Figure, Places, Point, max_line_size }
+
+const max_numbers = 12
+const max_skip = 9
+
+// This many names keep a column, so that an odd field doesn't move the numbers after it to others.
+const max_names = max_skip
+pub const max_columns = max_numbers + max_names
+
+// How many fields come before x.
+pub type Skip = Int where 0 <= it <= max_skip
+
+pub type ColumnCount = Int where 0 <= it <= max_columns
+pub type Span = u16 where it <= max_line_size
+
+// A number comes after `gap` more bytes of the pattern, and then `padding` spaces.
+pub data Field { gap: Span, padding: Span, figure: Figure }
+
+// None stands for a field that stays text.
+pub type Cell = Field?
+pub type Cells = List<Cell> where it.size <= max_columns
+
+// How much comes before x: bytes of the pattern, and cells.
+pub data Lead { bytes: Span = 0, cells: ColumnCount = 0 }
+
+// The gaps count from the start of the pattern in the lead, and from z after it.
+pub data Row { lead: Lead = Lead {}, cells: Cells = [] }
+
+pub fn Row.is_bare(self) -> Bool { @lead == Lead {} and @cells.is_empty() }
+
+const separators = ascii_set(" \t,;")
+
+fn field_end(text: [u8], start: Size) -> Size {
+  require start <= text.size
+  claim start <= result <= text.size
+
+  start + (text[start..].find_in(separators) else text.size - start)
+}
+
+// Returns where the fields before x end.
+fn lead_end(line: [u8], skip: Skip) -> Size {
+  claim result <= line.size
+
+  var end = 0
+  for _ in 0..skip { end = field_end(line, line.skip(end, separators)) }
+  end
+}
+
+pub type Splitter { points: lines.Splitter, skip: Skip, from_x: List<u8> = [] }
+
+pub fn Splitter.new(places: Places, skip: Skip) -> Splitter {
+  Splitter { points: lines.Splitter.new(places), skip }
+}
+
+pub fn Splitter.places(self) -> Places { @points.places }
+
+// Returns the line's point, if it has one, and sets `pattern` and `row`.
+pub fn Splitter.split(edit self, line: [u8], edit pattern: List<u8>, edit row: Row) -> Point? {
+  require line.size <= max_line_size
+
+  // Joining undoes splitting.
+  claim if result is some(point) {
+    row.fits(pattern) and joined(pattern, point, @places(), row) == line
+  } else {
+    pattern == line
+  }
+
+  claim pattern.size <= line.size and @places() == (old self).places()
+
+  pattern.clear()
+  row.cells.clear()
+  row.lead = Lead {}
+  x_start = lead_end(line, @skip)
+  point = @points.split(line[x_start..], edit @from_x) else {
+    pattern.extend(line)
+    return none
+  }
+
+  take_numbers(line[..x_start], 0, edit pattern, edit row.cells)
+  row.lead = Lead { bytes: u16(pattern.size), cells: row.cells.size }
+  spec lead = pattern
+  spec lead_cells = row.cells
+  prove stands_for(lead, lead_cells, line[..x_start])
+
+  z_end = lines.point_end(@from_x)
+  pattern.extend(@from_x[..z_end])
+
+  // Whatever is joined to z, as in "1e5", is part of its field.
+  rest = @from_x[z_end..]
+  take_numbers(rest, field_end(rest, 0), edit pattern, edit row.cells)
+  spec kept = pattern[lead.size + z_end..]
+  drop_last_names(edit row.cells, row.lead.cells)
+  prove pattern == lead + (@from_x[..z_end] + kept)
+  prove row.cells[..row.lead.cells] == lead_cells
+  prove stands_for(kept, row.cells[row.lead.cells..], rest)
+  proof puts_together(line, x_start, @from_x, point, @places(), lead, kept, row)
+  point
+}
+
+// Adds a cell for each field after `from`, and adds the text that isn't taken to the pattern.
+fn take_numbers(text: [u8], from: Size, edit pattern: List<u8>, edit cells: Cells) {
+  require from <= text.size <= max_line_size
+  proved require has_room(cells)
+  claim has_room(cells) and pattern.size <= old pattern.size + text.size
+  claim (old pattern).is_prefix_of(pattern) and (old cells).is_prefix_of(cells)
+  claim stands_for(pattern[old pattern.size..], cells[old cells.size..], text)
+
+  fields = without_line_end(text)
+  var numbers = cells.count(cell => cell is not none), at = from, done = 0
+  while at < fields.size and numbers < max_numbers {
+    invariant 0 <= done <= at <= text.size and pattern.size <= old pattern.size + done
+    invariant has_room(cells) and numbers == cells.count(cell => cell is not none)
+    invariant (old pattern).is_prefix_of(pattern) and (old cells).is_prefix_of(cells)
+    invariant gaps(cells[old cells.size..]) == pattern.size - old pattern.size
+    invariant filled(pattern[old pattern.size..], cells[old cells.size..]) == text[..done]
+
+    start = fields.skip(at, separators)
+    end = field_end(fields, start)
+    if lines.read_figure(text[start..end]) is some(figure) {
+      padded = padding_start(text, at, start)
+      field = Field { gap: u16(padded - done), padding: u16(start - padded), figure }
+      proof adds_a_number(
+        pattern[old pattern.size..],
+        cells[old cells.size..],
+        text[done..padded],
+        field,
+      )
+      pattern.extend(text[done..padded])
+      cells.push(field)
+      numbers += 1
+      done = end
+    } else if cells.size - numbers < max_names {
+      cells.push(none)
+    }
+
+    at = end
+  }
+
+  pattern.extend(text[done..])
+}
+
+// Returns where the spaces before `end` begin, looking no further back than `from`.
+fn padding_start(text: [u8], from: Size, end: Size) -> Size {
+  require from <= end <= text.size
+  claim from <= result <= end and text[result..end] == repeated_byte(' ', end - result)
+
+  var start = end
+  while start > from and text[start - 1] == ' ' {
+    invariant from <= start <= end and every at in start..end { text[at] == ' ' }
+
+    start -= 1
+  }
+
+  start
+}
+
+// No number comes after these, so they needn't keep their columns.
+fn drop_last_names(edit cells: Cells, keep: ColumnCount) {
+  require keep <= cells.size
+  claim keep <= cells.size and cells[..keep] == (old cells)[..keep]
+  claim are_alike(cells[keep..], (old cells)[keep..])
+
+  while cells.size > keep and cells[cells.size - 1] is none {
+    invariant keep <= cells.size and cells[..keep] == (old cells)[..keep]
+    invariant are_alike(cells[keep..], (old cells)[keep..])
+
+    _ = cells.pop()
+  }
+}
+
+fn without_line_end(text: [u8]) -> [u8] {
+  line = text.strip_suffix("\n") else text
+  line.strip_suffix("\r") else line
+}
+
+// Appends the line that was split into this pattern, point and row. Returns false if the row has a
+// place that's past the end of the pattern.
+pub fn join(pattern: [u8], point: Point, places: Places, row: Row, edit output: List<u8>) -> Bool {
+  claim result == row.fits(pattern)
+  claim if result { output == old output + joined(pattern, point, places, row) }
+
+  if row.lead.bytes > pattern.size or row.lead.cells > row.cells.size { return false }
+  if not put_back(pattern[..row.lead.bytes], row.cells[..row.lead.cells], edit output) {
+    return false
+  }
+
+  from_x = pattern[row.lead.bytes..]
+  z_end = lines.point_end(from_x)
+  lines.join(from_x[..z_end], point, places, edit output)
+  put_back(from_x[z_end..], row.cells[row.lead.cells..], edit output)
+}
+
+fn put_back(text: [u8], cells: [Cell], edit output: List<u8>) -> Bool {
+  claim result == (gaps(cells) <= text.size)
+  claim if result { output == old output + with_numbers(text, cells) }
+
+  var done = 0
+  for at, cell in cells {
+    invariant done == gaps(cells[..at]) <= text.size
+    invariant output == old output + filled(text[..done], cells[..at])
+
+    field = cell else continue
+    if field.gap > text.size - done { return false }
+
+    output.extend(text[done..done + field.gap])
+    output.grow_by(field.padding, ' ')
+    field.figure.print(edit output)
+    done += field.gap
+  }
+
+  output.extend(text[done..])
+  true
+}
