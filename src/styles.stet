@@ -1,0 +1,75 @@
+// Turns a further number into a level, which is what's predicted, and a level back into a field.
+//
+// The way back is only a guess, which the coder corrects. So a style that's wrong only costs bytes.
+
+import ./lines { Coordinate, Digits, Figure, FigurePlaces, ShownPlaces }
+import ./rows { Field, Span }
+
+pub type Level = Coordinate
+
+// A column's levels count in the last of this many decimal places.
+pub data Scale { places: ShownPlaces = 0 }
+
+// Returns none if the figure has too many places for the scale, or too many digits.
+pub fn Scale.units_of(self, figure: Figure) -> Coordinate? {
+  if figure.needed > @places { return none }
+  units = try lines.with_zeros(figure.digits, @places - figure.needed)
+  if figure.is_negative { -units } else { units }
+}
+
+// How a column's last number was written.
+pub type Style {
+  pub readonly scale: Scale = Scale {},
+  fewest_shown: FigurePlaces = 0,
+  gap: Span = 0,
+  padding: Span = 0,
+
+  // If the numbers line up on the right, each is padded to this size.
+  width: Span? = none,
+  last: Figure = Figure { is_negative: false, digits: 0, needed: 0, shown: 0 },
+}
+
+pub fn Style.new(scale: Scale) -> Style { Style { scale } }
+
+pub fn Style.level_of(self, figure: Figure) -> Level? { @scale.units_of(figure) }
+
+// Returns how the column would be expected to write this level.
+pub fn Style.field_at(self, level: Level) -> Field {
+  var digits: Digits = level.abs(), needed = u8(@scale.places)
+  while needed > 0 and digits % 10 == 0 {
+    digits /= 10
+    needed -= 1
+  }
+
+  figure = Figure { is_negative: level < 0, digits, needed, shown: max(needed, @fewest_shown) }
+  padding = if @width is some(width) { u16(max(width - size_of(figure), 0)) } else { @padding }
+  Field { gap: @gap, padding, figure }
+}
+
+// Takes in a field, and what `field_at` had made of its level.
+pub fn Style.learn(edit self, field: Field, expected: Field) {
+  figure = field.figure
+  if figure.shown != max(figure.needed, @fewest_shown) { @fewest_shown = figure.shown }
+  if field.padding != expected.padding {
+    width = field.padding + size_of(figure)
+    @width = if width == @padding + size_of(@last) { Span.of(width) } else { none }
+  }
+
+  @gap = field.gap
+  @padding = field.padding
+  @last = figure
+}
+
+// How many bytes it takes to print.
+fn size_of(figure: Figure) -> Int {
+  claim 0 < result <= 64
+
+  var digits = 1, rest = figure.digits / 10
+  while rest > 0 and digits < 15 {
+    digits += 1
+    rest /= 10
+  }
+
+  fraction = if figure.shown > 0 { 1 + Int(figure.shown) } else { 0 }
+  Int(figure.is_negative) + max(digits - figure.needed, 1) + fraction
+}

@@ -1,0 +1,42 @@
+pub fn figure_of(text: Str) -> Figure { lines.read_figure(text) else panic("{text} is a number") }
+
+// Returns the fields that weren't written as expected. They're parted by commas.
+fn surprises(scale: Scale, column: Str) -> Text {
+  var style = Style.new(scale), found = List<Text>()
+  for text in column.split(',') {
+    field = Field {
+      gap: 0,
+      padding: u16(text.size - text.trim().size),
+      figure: figure_of(text.trim()),
+    }
+
+    expected = style.field_at(style.level_of(field.figure) else 0)
+    if field != expected { found.push(text) }
+    style.learn(field, expected)
+  }
+
+  found.join(",")
+}
+
+test "a level counts in the scale's last place" {
+  style = Style.new(Scale { places: 3 })
+  expect style.level_of(figure_of("-1.5")) == -1500 and style.level_of(figure_of("0.2500")) == 250
+  expect style.level_of(figure_of(each("0.0001", "999999999999999"))) is none
+}
+
+test "it learns whether trailing zeros are kept or dropped" {
+  expect surprises(Scale { places: 3 }, "0.123,0.500,0.120,-1.000,0.000") == "0.500"
+  expect surprises(Scale { places: 3 }, "0.123,0.5,0.12,-1,0") == ""
+  expect surprises(Scale { places: 3 }, "0.123,2.0,0.12,-1.0,0.5") == "2.0"
+}
+
+test "it learns whether numbers line up on the right" {
+  expect surprises(Scale {}, "  100,   99,-1204,    0,  255") == "  100,   99"
+  expect surprises(Scale {}, " 100, 99, -1204, 0, 255") == " 100"
+}
+
+test "a figure's size is that of its text" (figure: Figure) {
+  var text = List<u8>()
+  figure.print(edit text)
+  if lines.read_figure(text) is some(read) { expect size_of(read) == text.size }
+}
