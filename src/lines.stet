@@ -7,7 +7,7 @@
 
 part proofs/lines
 
-const max_coordinate = 999_999_999_999_999
+pub const max_coordinate = 999_999_999_999_999
 const max_places = 9
 
 // A longer line is handled in pieces, so that unpacking needs only a small buffer.
