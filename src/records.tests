@@ -31,3 +31,23 @@ test "a scanner with a number that's out of range is refused" {
   var decoder = Decoder.new(coded)
   expect reading.get(edit decoder) fails :bad_record
 }
+
+test "plain points come back with any rows and scales" (lines: List<(Scaling, Point, Row)>) {
+  var written: List<Written> = [:plain([1, 2, 3], [], Row {}), :rows]
+  for (scaling, point, row) in lines { written.extend([:scale(scaling), :plain(point, [], row)]) }
+  expect records_come_back(RecordCoder.new(), written)
+}
+
+test "a setting that's out of range is refused" {
+  var writing = RecordCoder.new(), reading = RecordCoder.new(), encoder = Encoder.new()
+  (tag, wrong, value) =
+    each((10, 0, 0), (-3, 0, 0), (scale_tag, 0, 2), (scale_tag, 1, 21), (scale_tag, 2, 26))
+  var parts = Scaling { storage: :hit, column: 0, scale: Scale {} }.parts()
+  parts[wrong] = value
+  writing.put_kind(edit encoder, :setting)
+  writing.settings.put(edit encoder, tag)
+  writing.scalings.put(edit encoder, [0; scaling_parts], parts)
+  coded = encoder.finish()
+  var decoder = Decoder.new(coded)
+  expect reading.get(edit decoder) fails :bad_record
+}

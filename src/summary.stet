@@ -22,7 +22,7 @@ pub fn Summary.add(edit self, record: Record) {
     :text => @other_lines += 1
     :places(places) => @places = places
     :scanner(device) => @scanners.add(describe(device, @places))
-    :end_of_frame => {}
+    :rows | :scale(_) | :end_of_frame => {}
   }
 }
 

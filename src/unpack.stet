@@ -2,9 +2,10 @@
 
 import crc
 import ./frames { Damage }
-import ./lines { Places }
+import ./lines { Places, Point }
 import ./range_coder { Decoder }
 import ./records { Record, RecordCoder }
+import ./rows
 
 const output_buffer_size = 1 << 16
 
@@ -50,10 +51,10 @@ fn Unpacker.read_records<E>(edit self, payload: [u8], emit: fn([u8]) fails E, ob
 
     observe(record)
     match record {
-      :hit(point) | :plain(point) => lines.join(@records.pattern(), point, @places, edit @output)
+      :hit(point) | :plain(point) => @add_line(point)
       :text => @output.extend(@records.pattern())
       :places(places) => @places = places
-      :scanner(_) => {}
+      :scanner(_) | :rows | :scale(_) => {}
       :end_of_frame => break
     }
 
@@ -62,6 +63,14 @@ fn Unpacker.read_records<E>(edit self, payload: [u8], emit: fn([u8]) fails E, ob
 
   if not decoder.is_at_end() { fail Damage.bad_record }
   @flush(emit)
+}
+
+inline fn Unpacker.add_line(edit self, point: Point) fails Damage {
+  if @records.row() is some(row) {
+    if not rows.join(@records.pattern(), point, @places, row, edit @output) { fail :bad_record }
+  } else {
+    lines.join(@records.pattern(), point, @places, edit @output)
+  }
 }
 
 fn Unpacker.flush<E>(edit self, emit: fn([u8]) fails E) {

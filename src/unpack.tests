@@ -30,6 +30,26 @@ test "a payload has to end where its records do" {
   expect unpack_all(forge(payload[..payload.size - 1], "1.5 -0.2 0.0\n")) fails :bad_record
 }
 
+test "a number is put back into its line, unless its place is past the end" {
+  var coder = RecordCoder.new(), encoder = Encoder.new()
+  figure = lines.Figure { is_negative: true, digits: 25, needed: 2, shown: 3 }
+  gap = each(u16(1), 3)
+  coder.put_rows(edit encoder)
+  coder.put_plain(edit encoder, [1, 2, 3], "a,a,a,\n", rows.Row {
+    cells: [rows.Field { gap, padding: 2, figure }],
+  })
+
+  coder.put_end_of_frame(edit encoder)
+
+  text = "1,2,3,  -0.250\n"
+  archive = forge(encoder.finish(), text)
+  if gap == 1 {
+    expect unpack_all(archive) == text.bytes
+  } else {
+    expect unpack_all(archive) fails :bad_record
+  }
+}
+
 test "a made-up payload is refused" (payload: List<u8>) {
   expect unpack_all(forge(payload + [0], "something else")) fails :bad_record | :wrong_text
 }

@@ -2,19 +2,21 @@ part of records
 
 // A record as it's put, with all that goes into it.
 pub type Written =
-  | hit(Beam, Point, List<u8>)
-  | plain(Point, List<u8>)
+  | hit(Beam, Point, List<u8>, Row)
+  | plain(Point, List<u8>, Row)
   | text(List<u8>)
   | places(Places)
   | scanner(Scanner)
+  | rows
+  | scale(Scaling)
   | end_of_frame
 
 spec fn Written.kind(self) -> Kind {
   match self {
-    :hit(_, _, _) => :hit
-    :plain(_, _) => :plain
+    :hit(_, _, _, _) => :hit
+    :plain(_, _, _) => :plain
     :text(_) => :text
-    :places(_) => :places
+    :places(_) | :rows | :scale(_) => :setting
     :scanner(_) => :scanner
     :end_of_frame => :end_of_frame
   }
@@ -22,29 +24,42 @@ spec fn Written.kind(self) -> Kind {
 
 fn Written.record(self) -> Record {
   match self {
-    :hit(_, point, _) => :hit(point)
-    :plain(point, _) => :plain(point)
+    :hit(_, point, _, _) => :hit(point)
+    :plain(point, _, _) => :plain(point)
     :text(_) => :text
     :places(places) => :places(places)
     :scanner(device) => :scanner(device)
+    :rows => :rows
+    :scale(scaling) => :scale(scaling)
     :end_of_frame => :end_of_frame
   }
 }
 
 fn Written.pattern(self) -> [u8]? {
   match self {
-    :hit(_, _, pattern) | :plain(_, pattern) | :text(pattern) => pattern
-    :places(_) | :scanner(_) | :end_of_frame => none
+    :hit(_, _, pattern, _) | :plain(_, pattern, _) | :text(pattern) => pattern
+    :places(_) | :scanner(_) | :rows | :scale(_) | :end_of_frame => none
   }
 }
 
-pub fn Written.is_read_as(self, record: Record, pattern: [u8]) -> Bool {
-  record == @record() and pattern == (@pattern() else pattern)
+spec fn Written.row(self) -> Row {
+  if self is :hit(_, _, _, row) | :plain(_, _, row) { row } else { Row {} }
+}
+
+pub fn Written.is_read_as(self, record: Record, pattern: [u8], row: read Row?) -> Bool {
+  record == @record()
+    and pattern == (@pattern() else pattern)
+    and if self is :hit(_, _, _, written) | :plain(_, _, written) {
+      if row is some(read) { read == written } else { written.is_bare() }
+    } else {
+      true
+    }
 }
 
 pub spec fn RecordCoder.can_code(self, written: Written) -> Bool {
   (written.pattern() else []).size <= max_line_size
-    and if written is :hit(beam, point, _) {
+    and (@has_rows or written.row().is_bare())
+    and if written is :hit(beam, point, _, _) {
       @hits is some(hits) and hits.scanner().can_hit(beam, point)
     }
 }
@@ -56,15 +71,40 @@ pub spec fn RecordCoder.coded(self, written: Written) -> Coded<RecordCoder> {
   require @can_code(written)
   claim result.coder.scanner()
     == if written is :scanner(device) { some(device) } else { @scanner() }
+  claim result.coder.has_rows == (@has_rows or written is :rows)
 
   kind = @coded_kind(written.kind(), 0)
   body = kind.coder.coded_body(written)
   pattern = written.pattern()
     else return Coded { decisions: kind.decisions + body.decisions, coder: body.coder }
   end = body.coder.patterns.coded(pattern)
+  row = RecordCoder { ..body.coder, patterns: end.coder }.coded_row(written.kind(), written.row())
   Coded {
-    decisions: kind.decisions + body.decisions + end.decisions,
-    coder: RecordCoder { ..body.coder, patterns: end.coder },
+    decisions: kind.decisions + body.decisions + end.decisions + row.decisions,
+    coder: row.coder,
+  }
+}
+
+spec fn RecordCoder.coded_row(self, kind: Kind, row: Row) -> Coded<RecordCoder> {
+  opaque
+
+  claim identical(result.coder, RecordCoder {
+    ..self,
+    hit_rows: result.coder.hit_rows,
+    plain_rows: result.coder.plain_rows,
+  })
+
+  claim if @has_rows and kind is :hit { result.coder.hit_rows.row == row }
+  claim if @has_rows and kind is :plain { result.coder.plain_rows.row == row }
+
+  if @has_rows and kind is :hit {
+    coded = @hit_rows.coded(hit_clues(@hits), row)
+    Coded { decisions: coded.decisions, coder: RecordCoder { ..self, hit_rows: coded.coder } }
+  } else if @has_rows and kind is :plain {
+    coded = @plain_rows.coded(plain_clues(@hit_rows), row)
+    Coded { decisions: coded.decisions, coder: RecordCoder { ..self, plain_rows: coded.coder } }
+  } else {
+    Coded { decisions: [], coder: self }
   }
 }
 
@@ -72,6 +112,7 @@ pub spec fn RecordCoder.coded(self, written: Written) -> Coded<RecordCoder> {
 spec fn RecordCoder.coded_kind(self, kind: Kind, asked: Int) -> Coded<RecordCoder> {
   decreases kind_count - asked
   claim identical(result.coder.hits, @hits)
+  claim result.coder.has_rows == @has_rows and result.coder.last_kind == kind
 
   if not 0 <= asked <= min(Int(kind), kind_count - 2) {
     return Coded { decisions: [], coder: RecordCoder { ..self, last_kind: kind } }
@@ -90,31 +131,62 @@ spec fn RecordCoder.coded_body(self, written: Written) -> Coded<RecordCoder> {
   require @can_code(written)
   claim result.coder.scanner()
     == if written is :scanner(device) { some(device) } else { @scanner() }
+  claim result.coder.has_rows == (@has_rows or written is :rows)
+  claim result.coder.last_kind == @last_kind
 
   match written {
-    :hit(beam, point, _) => {
+    :hit(beam, point, _, _) => {
       hit = (@hits else never).coded(beam, point)
       Coded { decisions: hit.decisions, coder: RecordCoder { ..self, hits: hit.coder } }
     }
-    :plain(point, _) => {
+    :plain(point, _, _) => {
       steps = coded_steps(@plain_steps, @last_plain, point)
       Coded {
         decisions: steps.decisions,
         coder: RecordCoder { ..self, plain_steps: steps.coder, last_plain: point },
       }
     }
-    :places(places) => {
-      number = @settings.coded(places)
-      Coded { decisions: number.decisions, coder: RecordCoder { ..self, settings: number.coder } }
-    }
+    :places(_) | :rows | :scale(_) => @coded_setting(written)
     :scanner(device) => {
       numbers = scanner_coder.coded(@settings, device)
       Coded {
         decisions: numbers.decisions,
-        coder: RecordCoder { ..self, settings: numbers.coder, hits: HitCoder.new(device) },
+        coder: RecordCoder {
+          ..self,
+          settings: numbers.coder,
+          hits: HitCoder.new(device),
+          hit_rows: RowCoder.new(device.beam_count),
+        },
       }
     }
     :text(_) | :end_of_frame => Coded { decisions: [], coder: self }
+  }
+}
+
+spec fn RecordCoder.coded_setting(self, written: Written) -> Coded<RecordCoder> {
+  opaque
+
+  claim identical(result.coder.hits, @hits) and result.coder.last_kind == @last_kind
+  claim result.coder.has_rows == (@has_rows or written is :rows)
+
+  tag = @settings.coded(match written {
+    :places(places) => places
+    :rows => rows_tag
+    else => scale_tag
+  })
+
+  var coder = RecordCoder { ..self, settings: tag.coder, has_rows: @has_rows or written is :rows }
+  :scale(scaling) = written else return Coded { decisions: tag.decisions, coder }
+  parts = @scalings.coded([0; scaling_parts], scaling.parts())
+  coder.scalings = parts.coder
+  Coded { decisions: tag.decisions + parts.decisions, coder: coder.with_scale(scaling) }
+}
+
+spec fn RecordCoder.with_scale(self, scaling: Scaling) -> RecordCoder {
+  Scaling { storage, column, scale } = scaling
+  match storage {
+    :hit => RecordCoder { ..self, hit_rows: @hit_rows.with_scale(column, scale) }
+    :plain => RecordCoder { ..self, plain_rows: @plain_rows.with_scale(column, scale) }
   }
 }
 
@@ -154,7 +226,7 @@ pub fn records_come_back(start: RecordCoder, records: [Written]) -> Bool {
     invariant reading.coded_all(records[at..]).coder == whole.coder
 
     record = reading.get(edit decoder)
-    if not written.is_read_as(record, reading.pattern()) { return false }
+    if not written.is_read_as(record, reading.pattern(), reading.row()) { return false }
   }
 
   prove reading == writing  // This line is part of what's shown, and no mere step.
@@ -167,11 +239,13 @@ fn RecordCoder.put(edit self, edit encoder: Encoder, written: Written) {
   claim encoder.decisions == old encoder.decisions + coded.decisions and self == coded.coder
 
   match written {
-    :hit(beam, point, pattern) => @put_hit(edit encoder, beam, point, pattern)
-    :plain(point, pattern) => @put_plain(edit encoder, point, pattern)
+    :hit(beam, point, pattern, row) => @put_hit(edit encoder, beam, point, pattern, row)
+    :plain(point, pattern, row) => @put_plain(edit encoder, point, pattern, row)
     :text(line) => @put_text(edit encoder, line)
     :places(places) => @put_places(edit encoder, places)
     :scanner(device) => @put_scanner(edit encoder, device)
+    :rows => @put_rows(edit encoder)
+    :scale(scaling) => @put_scale(edit encoder, scaling)
     :end_of_frame => @put_end_of_frame(edit encoder)
   }
 }
