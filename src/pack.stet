@@ -2,17 +2,20 @@
 
 import crc
 import ./frames { Frame }
-import ./lines { Point, Splitter }
+import ./lines { Figure, Point }
 import ./planner { Plan, Planner, are_near }
 import ./range_coder { Encoder }
-import ./records { RecordCoder }
+import ./records { RecordCoder, Scaling, Storage }
+import ./rows { Cell, Lead, Row, Splitter, max_columns }
+import ./scales
+import ./scanner { Beam }
 import ./unpack { Unpacker }
 
 // How much text is studied at once. It's some 700,000 points, or dozens of the finest sweeps.
 pub const batch_size = 1 << 24
 
-// A frame ends with the line that takes it past this. One line has under 40,000 decisions, at no
-// more than 16 bits each, so the frame stays below `frames.max_payload_size`.
+// A frame ends with the line that takes it past this. One line has under 48,000 learned decisions,
+// at no more than 16 bits each, so the frame stays below `frames.max_payload_size`.
 const full_payload_size = 1 << 15
 
 // Returns how much of `text` makes a batch: all of it if it's short, or else its whole lines.
@@ -23,10 +26,23 @@ pub fn batch_end(text: [u8], limit: Size = batch_size) -> Size {
   text[..limit].find_last('\n').map(newline => newline + 1) else limit
 }
 
-data Line { end: u32, pattern_start: u32, pattern_end: u32, has_point: Bool }
+data Line {
+  end: u32,
+  pattern_start: u32,
+  pattern_end: u32,
+  cells_start: u32,
+  cell_count: u8,
+  lead: Lead,
+  has_point: Bool,
+}
 
 // A batch's lines, taken apart. A pattern is kept once for each run of lines that has it.
-data Batch { lines: List<Line> = [], points: List<Point> = [], patterns: List<u8> = [] }
+data Batch {
+  lines: List<Line> = [],
+  points: List<Point> = [],
+  patterns: List<u8> = [],
+  cells: List<Cell> = [],
+}
 
 spec fn Batch.is_within(self, text_size: Int) -> Bool {
   @lines.count(line => line.has_point) == @points.size
@@ -34,6 +50,8 @@ spec fn Batch.is_within(self, text_size: Int) -> Bool {
       line.end <= text_size
         and line.pattern_start <= line.pattern_end <= @patterns.size
         and line.pattern_end - line.pattern_start <= lines.max_line_size
+        and Int(line.cells_start) + line.cell_count <= @cells.size
+        and line.cell_count <= max_columns
     })
     and every at in 1..@lines.size { @lines[at - 1].end <= @lines[at].end }
 }
@@ -42,13 +60,14 @@ fn split_lines(text: [u8], places: lines.Places) -> Batch {
   require text.size <= batch_size
   claim result.is_within(text.size)
 
-  var batch = Batch {}, splitter = Splitter.new(places)
-  var pattern = List<u8>(), pattern_start = 0, start = 0
+  var batch = Batch {}, splitter = Splitter.new(places, 0)
+  var pattern = List<u8>(), row = Row {}, pattern_start = 0, start = 0
   while start < text.size {
     invariant batch.is_within(start) and pattern_start <= batch.patterns.size <= start <= text.size
+    invariant batch.cells.size <= max_columns * start
 
     end = lines.line_end(text, start)
-    found = splitter.split(text[start..end], edit pattern)
+    found = splitter.split(text[start..end], edit pattern, edit row)
     if found is some(point) { batch.points.push(point) }
     if pattern != batch.patterns[pattern_start..] {
       pattern_start = batch.patterns.size
@@ -59,13 +78,21 @@ fn split_lines(text: [u8], places: lines.Places) -> Batch {
       end: u32(end),
       pattern_start: u32(pattern_start),
       pattern_end: u32(batch.patterns.size),
+      cells_start: u32(batch.cells.size),
+      cell_count: u8(row.cells.size),
+      lead: row.lead,
       has_point: found is not none,
     })
 
+    batch.cells.extend(row.cells)
     start = end
   }
 
   batch
+}
+
+inline fn Batch.cells_of(self, line: Line) -> [Cell] {
+  @cells[line.cells_start..Int(line.cells_start) + line.cell_count]
 }
 
 pub type Packer {
@@ -119,7 +146,7 @@ fn Packer.encode(edit self, text: [u8]) -> List<u8> {
   places = lines.usual_places(text)
   batch = split_lines(text, places)
   var output = List<u8>(), encoder = Encoder.new(), frame_start = 0, next_point = 0
-  var plan = Plan {}, plan_start = 0
+  var plan = Plan {}, plan_start = 0, row = Row {}
   @records.put_places(edit encoder, places)
   for at, line in batch.lines {
     invariant next_point == batch.lines[..at].count(each => each.has_point)
@@ -134,12 +161,18 @@ fn Packer.encode(edit self, text: [u8]) -> List<u8> {
         plan = @planner.plan(batch.points[next_point..])
         plan_start = next_point
         if plan.new_scanner is some(device) { @records.put_scanner(edit encoder, device) }
+        put_scales(edit @records, edit encoder, batch, batch.lines[at..], plan.beams)
       }
+
+      row.lead = line.lead
+      row.cells.clear()
+      row.cells.extend(batch.cells_of(line))
+      if not @records.has_rows and not row.is_bare() { @records.put_rows(edit encoder) }
 
       point = batch.points[next_point]
       match plan.beams[next_point - plan_start] {
-        some(beam) => @records.put_hit(edit encoder, beam, point, pattern)
-        none => @records.put_plain(edit encoder, point, pattern)
+        some(beam) => @records.put_hit(edit encoder, beam, point, pattern, row)
+        none => @records.put_plain(edit encoder, point, pattern, row)
       }
 
       next_point += 1
@@ -154,6 +187,53 @@ fn Packer.encode(edit self, text: [u8]) -> List<u8> {
   }
 
   output
+}
+
+// Gives each column a scale that suits a stretch, which begins with `ahead` and has these beams.
+// The hits' numbers are sampled apart from the others, so that no stray has a say in their scales.
+fn put_scales(
+  edit coder: RecordCoder,
+  edit encoder: Encoder,
+  batch: Batch,
+  ahead: [Line],
+  beams: [Beam?],
+) {
+  claim coder.scanner() == (old coder).scanner()
+
+  if batch.cells.is_empty() { return }
+
+  for storage in Storage.all {
+    for column, sample in samples_of(batch, ahead, beams, storage) {
+      if sample.is_empty() { continue }
+
+      current = coder.scale(storage, column)
+      scale = scales.choose(current, sample)
+      if current != scale {
+        coder.put_scale(edit encoder, Scaling { storage, column, scale })
+      }
+    }
+  }
+}
+
+// Returns the first numbers in each column, from the stretch's points that are stored in this way.
+fn samples_of(batch: Batch, ahead: [Line], beams: [Beam?], storage: Storage) -> List<List<Figure>> {
+  var samples = List.filled(max_columns, List<Figure>()), next_point = 0
+  for line in ahead {
+    if next_point == beams.size { break }
+    if not line.has_point { continue }
+
+    is_hit = beams[next_point] is not none
+    next_point += 1
+    if is_hit != (storage is :hit) { continue }
+
+    for column, cell in batch.cells_of(line) {
+      if cell is some(field) and samples[column].size < scales.sample_size {
+        samples[column].push(field.figure)
+      }
+    }
+  }
+
+  samples
 }
 
 // Returns the last part of the archive.

@@ -73,8 +73,9 @@ test "a full frame has room for the dearest line that there could be" {
   var odds = range_coder.Odds.new(), training = Encoder.new(), encoder = Encoder.new()
   for _ in 0..20_000 { training.put(edit odds, usual) }
 
-  // Each byte takes up to nine decisions, and the rest of a line's records under 3,000.
-  for _ in 0..9 * lines.max_line_size + 3000 {
+  // Each byte takes up to nine decisions. Twelve numbers take under 3,000, new scales for all of
+  // the columns under 5,000, and the rest of a line's records under 3,000.
+  for _ in 0..9 * lines.max_line_size + 3000 + 5000 + 3000 {
     var surprised = copy odds
     encoder.put(edit surprised, not usual)
   }
@@ -90,4 +91,56 @@ test "a scan whose missed beams are written as zeros takes under seven bits a li
   }
 
   expect 8 * expect_round_trip(text_of(points)) < 7 * points.size
+}
+
+// A scan in which one beam in fifty is written as zeros, and there are as many strays. `more` is
+// given each hit's shot, and returns the rest of its line. `odd` does the same for the others.
+fn scan_with(more: fn(tunnel.Shot) -> Text, odd: fn(Bool) -> Text) -> Text {
+  var text = ""
+  for at, shot in Rig { missed: 0.0 }.shots() {
+    if at % 50 == 7 {
+      text.add("0 0 0{odd(false)}\n")
+    } else {
+      text.add("{text_of([shot.point]).trim()}{more(shot)}\n")
+    }
+
+    if at % 50 == 30 {
+      text.add("512345.{100 + at % 900} 5412345.000 433.{999 - at % 899}{odd(true)}\n")
+    }
+  }
+
+  text
+}
+
+test "further numbers cost little more than their noise" {
+  var rng = random.new(1)
+  bare = scan_with(_ => "", _ => "")
+  full = scan_with(
+    shot => {
+      intensity = F64(5 * shot.beam - 7 * shot.sweep) + 25.0 * rng.normal()
+      " {intensity.to_fixed(0)} {shot.beam * shot.beam * 7919 % 256} 0.250"
+    },
+    _ => " 0 0 0.500000",
+  )
+
+  // The noise has 6.7 bits. The bands have to be learned in the first of sixty sweeps.
+  expect 8 * (expect_round_trip(full) - expect_round_trip(bare)) < 8 * bare.count("\n")
+}
+
+test "any points come back with any further numbers" (
+  written: List<(Point, Row)>,
+  limit: SmallBatch,
+) {
+  var text = List<u8>()
+  for ([x, y, z], row) in written {
+    text.extend("{x} {y} {z}")
+    for cell in row.cells {
+      text.push(' ')
+      if cell is some(field) { field.figure.print(edit text) } else { text.extend("peg") }
+    }
+
+    text.push('\n')
+  }
+
+  _ = expect_round_trip(text, each(limit, batch_size))
 }
