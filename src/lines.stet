@@ -7,6 +7,8 @@
 
 part proofs/lines
 
+import ./fields
+
 pub const max_coordinate = 999_999_999_999_999
 const max_places = 9
 
@@ -143,7 +145,7 @@ inline fn read_numerals(line: [u8]) -> [Numeral; 3]? {
 
 // Returns the fewest places that suit 99% of a sample of the text's points, so that one odd line
 // can't make all the others dearer.
-pub fn usual_places(text: [u8]) -> Places {
+pub fn usual_places(text: [u8], skip: fields.Skip = 0) -> Places {
   var counts = [0; max_places + 1], start = 0
   while start < text.size {
     invariant 0 <= start <= text.size
@@ -151,7 +153,8 @@ pub fn usual_places(text: [u8]) -> Places {
       and every count in counts { count >= 0 }
 
     end = line_end(text, start)
-    if read_numerals(text[start..end]) is some([x, y, z]) {
+    line = text[start..end]
+    if read_numerals(line[fields.lead_end(line, skip)..]) is some([x, y, z]) {
       if Places.of(max(x.needed, max(y.needed, z.needed))) is some(places) { counts[places] += 1 }
     }
 

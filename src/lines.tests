@@ -33,6 +33,7 @@ test "the pattern settles, whether trailing zeros are kept or dropped" {
 
 test "the usual places ignore a rare line, and zeros that every number ends with" {
   expect usual_places("") == 0
+  expect usual_places("0.123456 peg 1.5 2.25 3\n", 2) == 2
   expect usual_places("1.50 2.25 3.00\n1.123 0 0\n") == 3
   expect usual_places("1.123456 0 0\n" + "1.2500 2.5000 3.0000\n".repeat(200)) == 2
   expect usual_places("0 0 0\n".repeat(5000) + "1.25 2.5 3\n".repeat(5000)) == 2

@@ -2,6 +2,7 @@
 
 import cli
 import io
+import ./fields { Skip }
 import ./frames { Damage }
 import ./pack
 import ./records { Record }
@@ -16,7 +17,7 @@ claim before io.save_or_print(written, _) { is_input(out: written) returned fals
 
 // Shrinks a laser scan, written as lines of x, y and z, and restores it exactly.
 type Command =
-  | pack(Files)    // turn a scan into an archive
+  | pack(Packing)  // turn a scan into an archive
   | unpack(Files)  // turn an archive back into its scan
   | info(Files)    // check an archive, and describe the scanners that were recovered
 
@@ -25,16 +26,23 @@ data Files {
   out: cli.FileOrDash?,    // where to write, in place of standard output
 }
 
+data Packing {
+  input: cli.FileOrDash?,  // what to read, in place of standard input
+  out: cli.FileOrDash?,    // where to write, in place of standard output
+  skip: Skip = 0,          // how many fields come before x, such as a point number
+}
+
 Command is cli.Cli
+Packing is cli.Cli { input as "FILE", out as "-o --out", skip as "--skip N" }
 Files is cli.Cli { input as "FILE", out as "-o --out" }
 
 type OutputIsInput {}
 
-fn pack_stream(edit reader: io.Reader, write: fn([u8]) fails io.Error) {
+fn pack_stream(edit reader: io.Reader, skip: Skip, write: fn([u8]) fails io.Error) {
   // No input can crash it. It only stops if its own check of the archive fails.
   claim never panics except [pack.refuse_own_archive]
 
-  var packer = pack.Packer.new()
+  var packer = pack.Packer.new(skip)
   while reader.fill(pack.batch_size) > 0 {
     end = pack.batch_end(reader.buffered())
     write(packer.pack(reader.buffered()[..end]))
@@ -92,12 +100,13 @@ fn Files.out_path(self) -> Path? { (try @out).path() }
 // An output file is only replaced once all of it has been written.
 fn run(command: Command) {
   files = match command {
-    :pack(named) | :unpack(named) | :info(named) => named
+    :pack(Packing { input, out, .. }) => Files { input, out }
+    :unpack(named) | :info(named) => named
   }
 
   var reader = files.open()
   io.save_or_print(files.out_path(), write => match command {
-    :pack(_) => pack_stream(edit reader, write)
+    :pack(packing) => pack_stream(edit reader, packing.skip, write)
     :unpack(_) => unpack_stream(edit reader, write)
     :info(_) => write(describe_stream(edit reader))
   })

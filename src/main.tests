@@ -68,3 +68,55 @@ test "info describes the scanner that was recovered" with scenarios {
     ]
   })
 }
+
+const with_colours = "8\r\n"
+  + "10.001 20.002 3.003 -1204 118 109 97\r\n"
+  + "10.004 20.012 3.041 -1187 120 110 99\r\n"
+  + "0 0 0 0.500000 0 0 0\r\n"
+  + "10.007 20.021 3.080 -0 007 1e5 -0.000\r\n"
+  + "10.010 20.031 3.118\r\n"
+  + "10.013 20.040 3.157   0.25\t0.5 bolt 12. +4 .5\r\n"
+  + "10.016 20.050 3.195 999999999999999 -999999999999999 12345678901234567890 0.0000000001\r\n"
+  + "10.019 20.059 3.234 1 2 3 4 5 6 7 8 9 10 11 12 13 14"
+
+const numbered = "Point,North,East,Height,Code\n"
+  + "998,5310.885,2041.317,412.503,2\n"
+  + "999,5310.891,2041.322,412.541,17\n"
+  + "1000,5310.897,2041.327,412.580,crown\n"
+  + "ST1_07,5310.903,2041.332,412.618,64\n"
+  + "1001,,5310.909,2041.337,412.657\n"
+  + "1002,5310.915,2041.342\n"
+  + "\n"
+  + "5,5310.921,2041.347,412.734,2\n"
+
+const uneven = "1.000 2.000 3.000\n"
+  + "1.001 2.002 3.003 40 50\n"
+  + "1.002 2.004 3.006 41\n"
+  + "1 2 3 4 5 6 7 8 9 10.5 11.5 12.5 13\n"
+
+test "every field comes back, even with the wrong --skip" with scenarios {
+  with_tool(() => {
+    (options, text) =
+      each(("", with_colours), ("--skip 1", numbered), ("--skip 0", numbered), ("--skip 9", uneven))
+    expect run_command("pack {options} -o scan.swp", input: text) == CommandResult {}
+    expect run_command("unpack scan.swp") == CommandResult { stdout: text }
+  })
+}
+
+test "a wrong --skip is refused by name, and nothing is written" with scenarios {
+  with_tool(() => {
+    _ = pack_scan()
+    command = each(
+      "pack scan.xyz --skip 10",
+      "pack scan.xyz --skip -1",
+      "pack scan.xyz --skip 1.5",
+      "pack scan.xyz --skip one",
+      "pack scan.xyz --skip",
+      "unpack scan.swp --skip 1",
+      "info scan.swp --skip 0",
+    )
+    result = run_command(command + each("", " -o kept"))
+    expect result.exit_code == 2 and result.stdout == "" and result.stderr.contains("--skip")
+    expect read_file("kept") == "precious"
+  })
+}

@@ -1,6 +1,7 @@
 // Turns text into an archive, a batch of lines at a time.
 
 import crc
+import ./fields { Skip }
 import ./frames { Frame }
 import ./lines { Figure, Point }
 import ./planner { Plan, Planner, are_near }
@@ -56,11 +57,11 @@ spec fn Batch.is_within(self, text_size: Int) -> Bool {
     and every at in 1..@lines.size { @lines[at - 1].end <= @lines[at].end }
 }
 
-fn split_lines(text: [u8], places: lines.Places) -> Batch {
+fn split_lines(text: [u8], places: lines.Places, skip: Skip) -> Batch {
   require text.size <= batch_size
   claim result.is_within(text.size)
 
-  var batch = Batch {}, splitter = Splitter.new(places, 0)
+  var batch = Batch {}, splitter = Splitter.new(places, skip)
   var pattern = List<u8>(), row = Row {}, pattern_start = 0, start = 0
   while start < text.size {
     invariant batch.is_within(start) and pattern_start <= batch.patterns.size <= start <= text.size
@@ -96,6 +97,7 @@ inline fn Batch.cells_of(self, line: Line) -> [Cell] {
 }
 
 pub type Packer {
+  skip: Skip,
   frames: frames.Writer = frames.Writer.new(),
   records: RecordCoder = RecordCoder.new(),
   planner: Planner = Planner.new(),
@@ -105,7 +107,7 @@ pub type Packer {
   // The beams that are planned are those of the scanner that was last written.
   claim @planner.scanner() is none or @planner.scanner() == @records.scanner()
 
-pub fn Packer.new() -> Packer { Packer {} }
+pub fn Packer.new(skip: Skip = 0) -> Packer { Packer { skip } }
 
 // Returns the next part of the archive, which holds all of `text`.
 pub fn Packer.pack(edit self, text: [u8]) -> List<u8> {
@@ -143,8 +145,8 @@ fn unpacks_to(edit checker: Unpacker, archive: [u8], text: [u8]) -> Bool {
 fn Packer.encode(edit self, text: [u8]) -> List<u8> {
   require text.size <= batch_size
 
-  places = lines.usual_places(text)
-  batch = split_lines(text, places)
+  places = lines.usual_places(text, @skip)
+  batch = split_lines(text, places, @skip)
   var output = List<u8>(), encoder = Encoder.new(), frame_start = 0, next_point = 0
   var plan = Plan {}, plan_start = 0, row = Row {}
   @records.put_places(edit encoder, places)

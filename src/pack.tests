@@ -5,7 +5,7 @@ import ./tunnel { Rig, text_of }
 
 type SmallBatch = Int where 1 <= it <= 200
 
-test "any bytes come back" (text: List<u8>) { _ = expect_round_trip(text) }
+test "any bytes come back" (text: List<u8>, skip: Skip) { _ = expect_round_trip(text, skip: skip) }
 
 test "any points come back, wherever the batches end" (points: List<Point>, limit: SmallBatch) {
   _ = expect_round_trip(points.map(([x, y, z]) => "{x} {y} {z}\n").join(""), limit)
@@ -127,9 +127,10 @@ test "further numbers cost little more than their noise" {
   expect 8 * (expect_round_trip(full) - expect_round_trip(bare)) < 8 * bare.count("\n")
 }
 
-test "any points come back with any further numbers" (
+test "any points come back with any further numbers and any skip" (
   written: List<(Point, Row)>,
   limit: SmallBatch,
+  skip: Skip,
 ) {
   var text = List<u8>()
   for ([x, y, z], row) in written {
@@ -142,5 +143,15 @@ test "any points come back with any further numbers" (
     text.push('\n')
   }
 
-  _ = expect_round_trip(text, each(limit, batch_size))
+  _ = expect_round_trip(text, each(limit, batch_size), skip)
+}
+
+test "a point number before x costs almost nothing" {
+  bare = scan_with(_ => "", _ => "")
+  var numbered = ""
+  for at, line in bare.lines() { numbered.add("{at + 1} {line}\n") }
+  extra = expect_round_trip(numbered, skip: 1) - expect_round_trip(bare)
+
+  // Strays have no say in the hits' predictions, so each puts the next hit's number out by one.
+  expect 8 * extra < bare.count("\n") / 2
 }

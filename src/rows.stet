@@ -5,17 +5,14 @@
 
 part proofs/rows
 
+import ./fields { Skip, field_end, lead_end, max_skip, separators, without_line_end }
 import ./lines { Figure, Places, Point, max_line_size }
 
 const max_numbers = 12
-const max_skip = 9
 
 // This many names keep a column, so that an odd field doesn't move the numbers after it to others.
 const max_names = max_skip
 pub const max_columns = max_numbers + max_names
-
-// How many fields come before x.
-pub type Skip = Int where 0 <= it <= max_skip
 
 pub type ColumnCount = Int where 0 <= it <= max_columns
 pub type Span = u16 where it <= max_line_size
@@ -34,24 +31,6 @@ pub data Lead { bytes: Span = 0, cells: ColumnCount = 0 }
 pub data Row { lead: Lead = Lead {}, cells: Cells = [] }
 
 pub fn Row.is_bare(self) -> Bool { @lead == Lead {} and @cells.is_empty() }
-
-const separators = ascii_set(" \t,;")
-
-fn field_end(text: [u8], start: Size) -> Size {
-  require start <= text.size
-  claim start <= result <= text.size
-
-  start + (text[start..].find_in(separators) else text.size - start)
-}
-
-// Returns where the fields before x end.
-fn lead_end(line: [u8], skip: Skip) -> Size {
-  claim result <= line.size
-
-  var end = 0
-  for _ in 0..skip { end = field_end(line, line.skip(end, separators)) }
-  end
-}
 
 pub type Splitter { points: lines.Splitter, skip: Skip, from_x: List<u8> = [] }
 
@@ -112,17 +91,17 @@ fn take_numbers(text: [u8], from: Size, edit pattern: List<u8>, edit cells: Cell
   claim (old pattern).is_prefix_of(pattern) and (old cells).is_prefix_of(cells)
   claim stands_for(pattern[old pattern.size..], cells[old cells.size..], text)
 
-  fields = without_line_end(text)
+  body = without_line_end(text)
   var numbers = cells.count(cell => cell is not none), at = from, done = 0
-  while at < fields.size and numbers < max_numbers {
+  while at < body.size and numbers < max_numbers {
     invariant 0 <= done <= at <= text.size and pattern.size <= old pattern.size + done
     invariant has_room(cells) and numbers == cells.count(cell => cell is not none)
     invariant (old pattern).is_prefix_of(pattern) and (old cells).is_prefix_of(cells)
     invariant gaps(cells[old cells.size..]) == pattern.size - old pattern.size
     invariant filled(pattern[old pattern.size..], cells[old cells.size..]) == text[..done]
 
-    start = fields.skip(at, separators)
-    end = field_end(fields, start)
+    start = body.skip(at, separators)
+    end = field_end(body, start)
     if lines.read_figure(text[start..end]) is some(figure) {
       padded = padding_start(text, at, start)
       field = Field { gap: u16(padded - done), padding: u16(start - padded), figure }
@@ -173,11 +152,6 @@ fn drop_last_names(edit cells: Cells, keep: ColumnCount) {
 
     _ = cells.pop()
   }
-}
-
-fn without_line_end(text: [u8]) -> [u8] {
-  line = text.strip_suffix("\n") else text
-  line.strip_suffix("\r") else line
 }
 
 // Appends the line that was split into this pattern, point and row. Returns false if the row has a
