@@ -6,6 +6,7 @@ import ./fields { Skip }
 import ./frames { Damage }
 import ./pack
 import ./records { Record }
+import ./rows { Row }
 import ./summary
 import ./unpack
 
@@ -56,10 +57,14 @@ fn unpack_stream(edit reader: io.Reader, write: fn([u8]) fails io.Error) {
   // No archive can crash it, not even one that was made to.
   claim never panics
 
-  read_archive(edit reader, write, _ => {})
+  read_archive(edit reader, write, (_, _) => {})
 }
 
-fn read_archive(edit reader: io.Reader, write: fn([u8]) fails io.Error, observe: fn(Record)) {
+fn read_archive(
+  edit reader: io.Reader,
+  write: fn([u8]) fails io.Error,
+  observe: fn(Record, read Row?),
+) {
   var unpacker = unpack.Unpacker.new()
   while not unpacker.is_finished {
     _ = reader.fill(frames.lookahead)
@@ -70,7 +75,11 @@ fn read_archive(edit reader: io.Reader, write: fn([u8]) fails io.Error, observe:
 
 fn describe_stream(edit reader: io.Reader) -> Text {
   var tally = summary.Summary.new(), text_size = 0
-  read_archive(edit reader, text => { text_size += text.size }, record => tally.add(record))
+  read_archive(
+    edit reader,
+    text => { text_size += text.size },
+    (record, row) => tally.add(record, row),
+  )
   tally.report(text_size, reader.position())
 }
 

@@ -120,3 +120,18 @@ test "a wrong --skip is refused by name, and nothing is written" with scenarios 
     expect read_file("kept") == "precious"
   })
 }
+
+test "info counts the further numbers, if there are any" with scenarios {
+  with_tool(() => {
+    (options, text, count) = each(
+      ("", with_colours, "31 further numbers, at most 12 on a line"),
+      ("--skip 1", numbered, "9 further numbers, at most 2 on a line"),
+      ("", "1 2 3 4\n5 6\n7 8 9\n", "1 further number, at most 1 on a line"),
+      ("", "1 2 3 4 5\n".repeat(600), "1,200 further numbers, at most 2 on a line"),
+      ("--skip 1", "peg 1 2 3 007\n", ""),
+    )
+    expect run_command("pack {options} -o scan.swp", input: text) == CommandResult {}
+    report = run_command("info scan.swp").stdout
+    expect report.lines()[1..report.lines().size - 1].join("") == count
+  })
+}

@@ -133,7 +133,7 @@ fn unpacks_to(edit checker: Unpacker, archive: [u8], text: [u8]) -> Bool {
         is_same = is_same and text[matched..].starts_with(piece)
         if is_same { matched += piece.size }
       },
-      _ => {},
+      (_, _) => {},
     ) catch _ {
       return false
     }

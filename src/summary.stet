@@ -3,6 +3,7 @@
 import ./angles { Angle }
 import ./lines { Places }
 import ./records { Record }
+import ./rows { Row }
 import ./scanner { Scanner }
 
 pub type Summary {
@@ -11,11 +12,19 @@ pub type Summary {
   hits: Int = 0,
   plain_points: Int = 0,
   other_lines: Int = 0,
+  numbers: Int = 0,
+  most_on_a_line: Int = 0,
 }
 
 pub fn Summary.new() -> Summary { Summary {} }
 
-pub fn Summary.add(edit self, record: Record) {
+pub fn Summary.add(edit self, record: Record, row: read Row?) {
+  if record is :hit(_) | :plain(_) and row is some(further) {
+    count = further.cells.count(cell => cell is not none)
+    @numbers += count
+    @most_on_a_line = max(@most_on_a_line, count)
+  }
+
   match record {
     :hit(_) => @hits += 1
     :plain(_) => @plain_points += 1
@@ -32,6 +41,11 @@ pub fn Summary.report(self, text_size: Int, archive_size: Int) -> Text {
     "{@hits.with_commas()} points on beams, {@plain_points.with_commas()} stored plainly, "
   )
   report.add("{@other_lines.with_noun("other line", "other lines")}\n")
+  if @numbers > 0 {
+    report.add(@numbers.with_noun("further number", "further numbers"))
+    report.add(", at most {@most_on_a_line} on a line\n")
+  }
+
   report.add("{text_size.with_commas()} bytes packed into {archive_size.with_commas()}")
 
   points = F64(@hits) + F64(@plain_points)

@@ -5,7 +5,7 @@ import ./frames { Damage }
 import ./lines { Places, Point }
 import ./range_coder { Decoder }
 import ./records { Record, RecordCoder }
-import ./rows
+import ./rows { Row }
 
 const output_buffer_size = 1 << 16
 
@@ -21,13 +21,13 @@ pub type Unpacker {
 pub fn Unpacker.new() -> Unpacker { Unpacker {} }
 
 // Decodes the frame that `input` begins with, and returns its size. It passes the text to `emit` in
-// pieces, and each record to `observe`. `input` has to be all the rest of the archive, or
-// `frames.lookahead` bytes of it.
+// pieces, and each record to `observe`, with the last point's row. `input` has to be all the rest
+// of the archive, or `frames.lookahead` bytes of it.
 pub fn Unpacker.read_frame<E>(
   edit self,
   input: [u8],
   emit: fn([u8]) fails E,
-  observe: fn(Record),
+  observe: fn(Record, read Row?),
 ) -> Size {
   claim if succeeds { 0 < result <= input.size }
 
@@ -43,13 +43,18 @@ pub fn Unpacker.read_frame<E>(
   size
 }
 
-fn Unpacker.read_records<E>(edit self, payload: [u8], emit: fn([u8]) fails E, observe: fn(Record)) {
+fn Unpacker.read_records<E>(
+  edit self,
+  payload: [u8],
+  emit: fn([u8]) fails E,
+  observe: fn(Record, read Row?),
+) {
   var decoder = Decoder.new(payload)
   loop {
     record = @records.get(edit decoder)
     if decoder.has_overrun { fail Damage.bad_record }
 
-    observe(record)
+    observe(record, @records.row())
     match record {
       :hit(point) | :plain(point) => @add_line(point)
       :text => @output.extend(@records.pattern())
