@@ -16,7 +16,7 @@ import ./row_coder { Clues, ColumnIndex, RowCoder }
 import ./rows { Row }
 import ./scanner { Beam, Scanner }
 import ./scanner_coder
-import ./styles { Scale }
+import ./styles { Scale, Step }
 
 pub type Record =
   | hit(Point)        // A line whose point is on a beam.
@@ -33,7 +33,7 @@ pub type Storage = hit | plain
 
 pub data Scaling { storage: Storage, column: ColumnIndex, scale: Scale }
 
-const scaling_parts = 3
+const scaling_parts = 4
 
 type Kind = hit | plain | text | setting | scanner | end_of_frame
 
@@ -276,15 +276,17 @@ inline fn RecordCoder.set_scale(edit self, scaling: Scaling) {
   }
 }
 
-inline fn Scaling.parts(self) -> [Part; scaling_parts] { [Int(@storage), @column, @scale.places] }
+inline fn Scaling.parts(self) -> [Part; scaling_parts] {
+  [Int(@storage), @column, @scale.places, @scale.step]
+}
 
 // Returns none if a part is out of range.
 inline fn Scaling.of_parts(parts: [Part; scaling_parts]) -> Scaling? {
-  [storage, column, places] = parts
+  [storage, column, places, step] = parts
   Scaling {
     storage: try Storage.all.get(storage),
     column: try ColumnIndex.of(column),
-    scale: Scale { places: try ShownPlaces.of(places) },
+    scale: Scale { places: try ShownPlaces.of(places), step: try Step.of(step) },
   }
 }
 

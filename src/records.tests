@@ -40,8 +40,14 @@ test "plain points come back with any rows and scales" (lines: List<(Scaling, Po
 
 test "a setting that's out of range is refused" {
   var writing = RecordCoder.new(), reading = RecordCoder.new(), encoder = Encoder.new()
-  (tag, wrong, value) =
-    each((10, 0, 0), (-3, 0, 0), (scale_tag, 0, 2), (scale_tag, 1, 21), (scale_tag, 2, 26))
+  (tag, wrong, value) = each(
+    (10, 0, 0),
+    (-3, 0, 0),
+    (scale_tag, 0, 2),
+    (scale_tag, 1, 21),
+    (scale_tag, 2, 26),
+    (scale_tag, 3, 0),
+  )
   var parts = Scaling { storage: :hit, column: 0, scale: Scale {} }.parts()
   parts[wrong] = value
   writing.put_kind(edit encoder, :setting)

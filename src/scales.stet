@@ -1,9 +1,15 @@
 // Chooses the scale for a column, from a sample of its numbers. A poor choice only costs bytes.
 
-import ./lines { Figure }
-import ./styles { Scale }
+import ./lines { Coordinate, Figure }
+import ./styles { Scale, Step, whole_step }
 
 pub const sample_size = 512
+
+// Fewer different values than this may be evenly spaced by chance.
+const fewest_values = 8
+
+// A gap of more steps than this is likely to end at a wild value, and any step seems to fit it.
+const longest_gap = 64.0
 
 // Roughly the bits that it takes to change a scale, and to say that a number isn't on one.
 const switch_penalty = 200
@@ -13,13 +19,79 @@ const miss_penalty = 12
 pub fn choose(current: Scale?, sample: [Figure]) -> Scale {
   require 0 < sample.size <= sample_size
 
-  best = Scale { places: usual_places(sample) }
-  if current is some(kept)
-      and (kept == best or penalty(kept, sample) <= penalty(best, sample) + switch_penalty) {
-    return kept
+  plain = Scale { places: usual_places(sample) }
+  var values = sample.filter_map(figure => plain.units_of(figure))
+  values.sort()
+  values.dedup()
+
+  var candidates: List<Scale> = [plain]
+  if step_of(values) is some(step) { candidates.push(Scale { ..plain, step }) }
+
+  var best = current else plain
+  var least = penalty(best, sample) - if current is none { 0 } else { switch_penalty }
+  for candidate in candidates {
+    if candidate == best { continue }
+
+    bits = penalty(candidate, sample)
+    if bits < least {
+      best = candidate
+      least = bits
+    }
   }
 
   best
+}
+
+// Looks for a step that the values are all multiples of, but for rounding. They're sorted, and no
+// two are the same.
+fn step_of(values: [Coordinate]) -> Step? {
+  if values.size < fewest_values { return none }
+
+  var gaps = List.filled_by(values.size - 1, at => F64(values[at + 1] - values[at]))
+  gaps.sort()
+  rough = try step_between(gaps)
+
+  // That may leave a value's level out by a few, but only the right one puts the others on steps.
+  sizes = values.filter(value => value != 0).map(value => F64(value).abs()).sorted()
+  pivot = try sizes.get(3 * sizes.size / 4)
+  steps = List
+    .filled_by(17, at => pivot / max((pivot / rough).round() + F64(at - 8), 1.0))
+    .filter(each => (each - rough).abs() < rough / 8.0)
+  step = try steps.min_by(each => sizes.sum(size => min(miss_of(size, each), 2.0)))
+
+  var ratios = sizes.map(size => size / max((size / step).round(), 1.0))
+  ratios.sort()
+  Step.of(try ((try ratios.get(ratios.size / 2)) * F64(whole_step)).round().to_int())
+}
+
+inline fn miss_of(size: F64, step: F64) -> F64 { (size - (size / step).round() * step).abs() }
+
+// Returns none if the sorted gaps show no step that's worth having.
+fn step_between(gaps: [F64]) -> F64? {
+  // In a thin sample, gaps of two or three steps are about as common as those of one.
+  most = try gaps.map(gap => gaps_like(gaps, gap).size).max()
+  shortest = gaps_like(gaps, try gaps.first_where(gap => gaps_like(gaps, gap).size > most / 2))
+  singles = gaps_like(gaps, try shortest.get(shortest.size / 2))
+  var length = singles.sum(), steps = F64(singles.size)
+  if length < 2.0 * steps { return none }
+
+  // Each gap that's a whole number of steps makes the step sharper, ready for the longer ones.
+  for gap in gaps {
+    step = length / steps
+    count = (gap / step).round()
+    if 2.0 <= count <= longest_gap and miss_of(gap, step) <= 1.0 + count / steps.sqrt() {
+      length += gap
+      steps += count
+    }
+  }
+
+  length / steps
+}
+
+// Rounding makes one length come out as two gaps, a unit apart.
+fn gaps_like(gaps: [F64], gap: F64) -> [F64] {
+  rest = gaps[gaps.partition_point(other => other < gap - 1.0)..]
+  rest[..rest.partition_point(other => other <= gap + 1.0)]
 }
 
 // Returns the fewest places that suit 95% of the sample. Each further place is paid for by all of
@@ -37,14 +109,17 @@ fn usual_places(sample: [Figure]) -> lines.ShownPlaces {
 // Roughly the bits that the sample would take.
 fn penalty(scale: Scale, sample: [Figure]) -> Int {
   require sample.size <= sample_size
-  claim 0 <= result <= 100 * sample_size
+  claim 0 <= result <= 200 * sample_size
 
   var bits = 0, last: styles.Level? = none
   for at, figure in sample {
-    invariant 0 <= bits <= 100 * at
+    invariant 0 <= bits <= 200 * at
 
-    if scale.units_of(figure) is some(level) {
+    if scale.units_of(figure) is some(units) {
+      level = scale.level_near(units)
+      miss = u64((units - scale.units_at(level)).abs())
       bits += u64((level - (last else level)).abs()).bit_width()
+      bits += if miss == 0 { 0 } else { miss_penalty + miss.bit_width() }
       last = level
     } else {
       bits += miss_penalty + u64(figure.digits).bit_width()

@@ -2,19 +2,39 @@
 //
 // The way back is only a guess, which the coder corrects. So a style that's wrong only costs bytes.
 
-import ./lines { Coordinate, Digits, Figure, FigurePlaces, ShownPlaces }
+import ./lines { Coordinate, Digits, Figure, FigurePlaces, ShownPlaces, max_coordinate }
 import ./rows { Field, Span }
 
 pub type Level = Coordinate
 
-// A column's levels count in the last of this many decimal places.
-pub data Scale { places: ShownPlaces = 0 }
+// A step is a count of units, with this many bits of fraction.
+const step_bits = 24
+pub const whole_step = 1 << step_bits
+pub type Step = Int where whole_step <= it <= 1 << 60
+
+// A column's unit is the last of this many decimal places, and its levels are a step apart. An
+// intensity that was divided by 4,095 and written to six places has a step of 244.2 units.
+pub data Scale { places: ShownPlaces = 0, step: Step = whole_step }
 
 // Returns none if the figure has too many places for the scale, or too many digits.
 pub fn Scale.units_of(self, figure: Figure) -> Coordinate? {
   if figure.needed > @places { return none }
   units = try lines.with_zeros(figure.digits, @places - figure.needed)
   if figure.is_negative { -units } else { units }
+}
+
+// Returns the nearest level.
+pub fn Scale.level_near(self, units: Coordinate) -> Level {
+  if @step == whole_step { return units }
+
+  level = min((i128(units.abs()) * whole_step + @step / 2) / @step, max_coordinate)
+  if units < 0 { -Int(level) } else { Int(level) }
+}
+
+// Rounds to the nearest units that a figure could have.
+pub fn Scale.units_at(self, level: Level) -> Coordinate {
+  units = min((i128(level.abs()) * @step + whole_step / 2) >> step_bits, max_coordinate)
+  if level < 0 { -Int(units) } else { Int(units) }
 }
 
 // How a column's last number was written.
@@ -31,17 +51,20 @@ pub type Style {
 
 pub fn Style.new(scale: Scale) -> Style { Style { scale } }
 
-pub fn Style.level_of(self, figure: Figure) -> Level? { @scale.units_of(figure) }
+pub fn Style.level_of(self, figure: Figure) -> Level? {
+  @scale.level_near(try @scale.units_of(figure))
+}
 
 // Returns how the column would be expected to write this level.
 pub fn Style.field_at(self, level: Level) -> Field {
-  var digits: Digits = level.abs(), needed = u8(@scale.places)
+  units = @scale.units_at(level)
+  var digits: Digits = units.abs(), needed = u8(@scale.places)
   while needed > 0 and digits % 10 == 0 {
     digits /= 10
     needed -= 1
   }
 
-  figure = Figure { is_negative: level < 0, digits, needed, shown: max(needed, @fewest_shown) }
+  figure = Figure { is_negative: units < 0, digits, needed, shown: max(needed, @fewest_shown) }
   padding = if @width is some(width) { u16(max(width - size_of(figure), 0)) } else { @padding }
   Field { gap: @gap, padding, figure }
 }

@@ -1,6 +1,8 @@
 """Prints a simulated scan of a tunnel, as lines of x, y and z in meters. Try --help."""
 
 import argparse
+import functools
+import itertools
 import random
 import sys
 from math import cos, radians, sin, sqrt
@@ -18,6 +20,9 @@ parser.add_argument("--advance", type=float, default=0, help="meters along x for
 parser.add_argument("--missed", type=float, default=0.01, help="the share of beams")
 parser.add_argument("--strays", type=float, default=0.001, help="the share of points")
 parser.add_argument("--places", type=int, default=3)
+parser.add_argument("--columns", nargs="+", default=[], help="to write after z: intensity, ptx, colour, bands, class or constant")
+parser.add_argument("--numbered", action="store_true", help="begin each line with a point number")
+parser.add_argument("--filler", help="the line to write for a missed beam")
 options = parser.parse_args()
 
 
@@ -61,9 +66,41 @@ def wobbled(turn, rng):
     return turn[0] * cos(error) - turn[1] * sin(error), turn[1] * cos(error) + turn[0] * sin(error)
 
 
+def further(beam, x, y, z, rng):
+    """The fields after z, for a point that's this far from the scanner. A stray has no beam."""
+    if not options.columns:
+        return []
+
+    def smooth(top, noise, phase):
+        if beam is None:
+            return rng.uniform(0, top)
+        shade = 0.5 + 0.2 * sin(x / 0.9 + phase) + 0.15 * cos((y + z) / 0.7 - phase)
+        return min(max(round(top * shade + rng.gauss(0, noise)), 0), top)
+
+    columns = {
+        "intensity": lambda: "%d" % smooth(4095, 25, 0),
+        "ptx": lambda: "%.6f" % (smooth(4095, 25, 0) / 4095),
+        "colour": lambda: " ".join("%d" % smooth(255, 2, phase) for phase in (1, 2, 3)),
+        "bands": lambda: str(rng.randrange(256) if beam is None else band(beam)),
+        "class": lambda: rng.choice(["2", "17", "64"]),
+        "constant": lambda: "255",
+    }
+    return [columns[name]() for name in options.columns]
+
+
+@functools.cache
+def band(beam):
+    return random.Random(str(beam)).randrange(256)
+
+
 def main():
-    rng = random.Random(1)
-    line = " ".join([f"%.{options.places}f"] * 3) + "\n"
+    rng, shades, numbers = random.Random(1), random.Random(2), itertools.count(1)
+    point = " ".join([f"%.{options.places}f"] * 3)
+
+    def write(*fields):
+        number = f"{next(numbers)} " if options.numbered else ""
+        sys.stdout.write(number + " ".join(fields) + "\n")
+
     start, north, height = options.origin
     tilt_cos, tilt_sin = cos(radians(options.tilt)), sin(radians(options.tilt))
     for sweep, azimuth, elevation in beams():
@@ -74,9 +111,14 @@ def main():
         distance = distance_to_wall(x, y, z)
         if distance is not None and rng.random() >= options.missed:
             distance += rng.gauss(0, options.noise)
-            sys.stdout.write(line % (east + x * distance, north + y * distance, height + z * distance))
+            x, y, z = x * distance, y * distance, z * distance
+            beam = azimuth if options.cones else elevation
+            write(point % (east + x, north + y, height + z), *further(beam, x, y, z, shades))
+        elif options.filler:
+            write(options.filler)
         if rng.random() < options.strays:
-            sys.stdout.write(line % tuple(middle + rng.gauss(0, 2) for middle in options.origin))
+            stray = tuple(middle + rng.gauss(0, 2) for middle in options.origin)
+            write(point % stray, *further(None, 0, 0, 0, shades))
 
 
 main()
