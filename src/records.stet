@@ -33,7 +33,7 @@ pub type Storage = hit | plain
 
 pub data Scaling { storage: Storage, column: ColumnIndex, scale: Scale }
 
-const scaling_parts = 4
+const scaling_parts = 5
 
 type Kind = hit | plain | text | setting | scanner | end_of_frame
 
@@ -277,16 +277,22 @@ inline fn RecordCoder.set_scale(edit self, scaling: Scaling) {
 }
 
 inline fn Scaling.parts(self) -> [Part; scaling_parts] {
-  [Int(@storage), @column, @scale.places, @scale.step]
+  [Int(@storage), @column, @scale.places, @scale.step, Int(@scale.has_codes)]
 }
 
 // Returns none if a part is out of range.
 inline fn Scaling.of_parts(parts: [Part; scaling_parts]) -> Scaling? {
-  [storage, column, places, step] = parts
+  [storage, column, places, step, codes] = parts
+  if codes is not (0 | 1) { return none }
+
   Scaling {
     storage: try Storage.all.get(storage),
     column: try ColumnIndex.of(column),
-    scale: Scale { places: try ShownPlaces.of(places), step: try Step.of(step) },
+    scale: Scale {
+      places: try ShownPlaces.of(places),
+      step: try Step.of(step),
+      has_codes: codes == 1,
+    },
   }
 }
 

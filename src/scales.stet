@@ -1,7 +1,7 @@
 // Chooses the scale for a column, from a sample of its numbers. A poor choice only costs bytes.
 
 import ./lines { Coordinate, Figure }
-import ./styles { Scale, Step, whole_step }
+import ./styles { Scale, Step, code_count, whole_step }
 
 pub const sample_size = 512
 
@@ -26,6 +26,7 @@ pub fn choose(current: Scale?, sample: [Figure]) -> Scale {
 
   var candidates: List<Scale> = [plain]
   if step_of(values) is some(step) { candidates.push(Scale { ..plain, step }) }
+  if values.size <= code_count { candidates.push(Scale { ..plain, has_codes: true }) }
 
   var best = current else plain
   var least = penalty(best, sample) - if current is none { 0 } else { switch_penalty }
@@ -111,6 +112,8 @@ fn penalty(scale: Scale, sample: [Figure]) -> Int {
   require sample.size <= sample_size
   claim 0 <= result <= 200 * sample_size
 
+  if scale.has_codes { return code_penalty(scale, sample) }
+
   var bits = 0, last: styles.Level? = none
   for at, figure in sample {
     invariant 0 <= bits <= 200 * at
@@ -123,6 +126,25 @@ fn penalty(scale: Scale, sample: [Figure]) -> Int {
       last = level
     } else {
       bits += miss_penalty + u64(figure.digits).bit_width()
+    }
+  }
+
+  bits
+}
+
+// Each code is spelled out once, and then each change takes a jump across part of the list.
+fn code_penalty(scale: Scale, sample: [Figure]) -> Int {
+  require sample.size <= sample_size
+  claim 0 <= result <= 200 * sample_size
+
+  var bits = 0, codes = List<Figure>()
+  for at, figure in sample {
+    invariant 0 <= bits <= 200 * at
+
+    if at > 0 and figure != sample[at - 1] { bits += u64(codes.size).bit_width() }
+    if not codes.has(figure) {
+      bits += miss_penalty + u64(figure.digits).bit_width()
+      if codes.size < code_count and scale.units_of(figure) is not none { codes.push(figure) }
     }
   }
 

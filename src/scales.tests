@@ -47,6 +47,14 @@ test "and those on both sides of zero" {
   expect choose(none, sample).level_near(100_000) == 205
 }
 
+test "a few values that are far apart are taken for codes, but not a few that are close" {
+  var rng = random.new(1)
+  codes = sample_of(_ => ["2", "17", "64"][rng.below(3)])
+  noise = sample_of(_ => (100.0 + 2.0 * rng.normal()).to_fixed(0))
+  expect choose(Scale {}, codes) == Scale { has_codes: true }
+  expect choose(Scale { has_codes: true }, noise) == Scale {}
+}
+
 test "any sample gets a scale" (current: Scale?, first: Figure, others: List<Figure>) {
   _ = choose(current, ([first] + others).first_items(sample_size))
 }

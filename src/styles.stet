@@ -14,7 +14,13 @@ pub type Step = Int where whole_step <= it <= 1 << 60
 
 // A column's unit is the last of this many decimal places, and its levels are a step apart. An
 // intensity that was divided by 4,095 and written to six places has a step of 244.2 units.
-pub data Scale { places: ShownPlaces = 0, step: Step = whole_step }
+pub data Scale {
+  places: ShownPlaces = 0,
+  step: Step = whole_step,
+  has_codes: Bool = false,  // If so, a level is a place in the list of the values that were seen.
+}
+
+pub const code_count = 16
 
 // Returns none if the figure has too many places for the scale, or too many digits.
 pub fn Scale.units_of(self, figure: Figure) -> Coordinate? {
@@ -47,17 +53,27 @@ pub type Style {
   // If the numbers line up on the right, each is padded to this size.
   width: Span? = none,
   last: Figure = Figure { is_negative: false, digits: 0, needed: 0, shown: 0 },
+
+  // A new code takes the place of the oldest. Zero is known from the start.
+  codes: [Coordinate; code_count] = [0; code_count],
+  oldest_code: Int where 0 <= it < code_count = 1,
 }
 
 pub fn Style.new(scale: Scale) -> Style { Style { scale } }
 
 pub fn Style.level_of(self, figure: Figure) -> Level? {
-  @scale.level_near(try @scale.units_of(figure))
+  units = try @scale.units_of(figure)
+  if @scale.has_codes { @codes.find(units) else @oldest_code } else { @scale.level_near(units) }
 }
 
 // Returns how the column would be expected to write this level.
 pub fn Style.field_at(self, level: Level) -> Field {
-  units = @scale.units_at(level)
+  units = if @scale.has_codes {
+    @codes[level.floor_mod(code_count)]
+  } else {
+    @scale.units_at(level)
+  }
+
   var digits: Digits = units.abs(), needed = u8(@scale.places)
   while needed > 0 and digits % 10 == 0 {
     digits /= 10
@@ -76,6 +92,11 @@ pub fn Style.learn(edit self, field: Field, expected: Field) {
   if field.padding != expected.padding {
     width = field.padding + size_of(figure)
     @width = if width == @padding + size_of(@last) { Span.of(width) } else { none }
+  }
+
+  if @scale.has_codes and @scale.units_of(figure) is some(units) and not @codes.has(units) {
+    @codes[@oldest_code] = units
+    @oldest_code = (@oldest_code + 1) % code_count
   }
 
   @gap = field.gap

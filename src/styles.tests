@@ -35,6 +35,11 @@ test "it learns whether numbers line up on the right" {
   expect surprises(Scale {}, " 100, 99, -1204, 0, 255") == " 100"
 }
 
+test "it learns codes, and gives them the lowest levels" {
+  expect surprises(Scale { has_codes: true }, "64,2,0,64,17,2,2,17,64") == "64,2,17"
+  expect Style.new(Scale { has_codes: true }).level_of(figure_of("64")) == 1
+}
+
 test "a figure's size is that of its text" (figure: Figure) {
   var text = List<u8>()
   figure.print(edit text)
