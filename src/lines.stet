@@ -179,7 +179,7 @@ pub type Splitter {
 pub fn Splitter.new(places: Places) -> Splitter { Splitter { places } }
 
 // Returns the line's point, if it has one, and sets `pattern`, which is never longer than the line.
-pub fn Splitter.split(edit self, line: [u8], edit pattern: List<u8>) -> Point? {
+pub inline fn Splitter.split(edit self, line: [u8], edit pattern: List<u8>) -> Point? {
   // Joining undoes splitting.
   claim if result is some(point) {
     joined(pattern, point, @places) == line and letters_in(pattern) >= 3

@@ -156,6 +156,7 @@ fn Packer.encode(edit self, text: [u8]) -> List<u8> {
     invariant 0 <= plan_start <= next_point <= plan_start + plan.beams.size <= batch.points.size
     invariant are_near(@planner.scanner(), plan.beams, batch.points[plan_start..])
     invariant @planner.scanner() is none or @planner.scanner() == @records.scanner()
+    invariant @records.has_rows or row.is_bare()
 
     pattern = batch.patterns[line.pattern_start..line.pattern_end]
     if line.has_point {
@@ -166,10 +167,12 @@ fn Packer.encode(edit self, text: [u8]) -> List<u8> {
         put_scales(edit @records, edit encoder, batch, batch.lines[at..], plan.beams)
       }
 
-      row.lead = line.lead
-      row.cells.clear()
-      row.cells.extend(batch.cells_of(line))
-      if not @records.has_rows and not row.is_bare() { @records.put_rows(edit encoder) }
+      if not batch.cells.is_empty() {
+        row.lead = line.lead
+        row.cells.clear()
+        row.cells.extend(batch.cells_of(line))
+        if not @records.has_rows and not row.is_bare() { @records.put_rows(edit encoder) }
+      }
 
       point = batch.points[next_point]
       match plan.beams[next_point - plan_start] {
@@ -200,7 +203,7 @@ fn put_scales(
   ahead: [Line],
   beams: [Beam?],
 ) {
-  claim coder.scanner() == (old coder).scanner()
+  claim coder.scanner() == (old coder).scanner() and coder.has_rows == old coder.has_rows
 
   if batch.cells.is_empty() { return }
 
@@ -219,6 +222,8 @@ fn put_scales(
 
 // Returns the first numbers in each column, from the stretch's points that are stored in this way.
 fn samples_of(batch: Batch, ahead: [Line], beams: [Beam?], storage: Storage) -> List<List<Figure>> {
+  claim result.size == max_columns and every sample in result { sample.size <= scales.sample_size }
+
   var samples = List.filled(max_columns, List<Figure>()), next_point = 0
   for line in ahead {
     if next_point == beams.size { break }

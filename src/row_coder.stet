@@ -6,7 +6,7 @@ import ./change_coder { ChangeCoder, Part }
 import ./column_coder { ColumnCoder }
 import ./frames { Damage }
 import ./range_coder { Coded, Decoder, Encoder }
-import ./rows { Cell, ColumnCount, Lead, Row, Span, max_columns }
+import ./rows { Cell, ColumnCount, Lead, LeadCells, Row, Span, max_columns }
 import ./scanner { BeamCount }
 import ./styles { Scale }
 import ./trends { Clue, Place }
@@ -154,7 +154,7 @@ inline fn Shape.parts(self) -> [Part; 3] { [@lead.bytes, @lead.cells, @size] }
 // Returns none if a part is out of range.
 inline fn Shape.of_parts(parts: [Part; 3]) -> Shape? {
   Shape {
-    lead: Lead { bytes: try Span.of(parts[0]), cells: try ColumnCount.of(parts[1]) },
+    lead: Lead { bytes: try Span.of(parts[0]), cells: try LeadCells.of(parts[1]) },
     size: try ColumnCount.of(parts[2]),
   }
 }

@@ -15,6 +15,7 @@ const max_names = max_skip
 pub const max_columns = max_numbers + max_names
 
 pub type ColumnCount = Int where 0 <= it <= max_columns
+pub type LeadCells = u8 where it <= max_columns
 pub type Span = u16 where it <= max_line_size
 
 // A number comes after `gap` more bytes of the pattern, and then `padding` spaces.
@@ -25,7 +26,7 @@ pub type Cell = Field?
 pub type Cells = List<Cell> where it.size <= max_columns
 
 // How much comes before x: bytes of the pattern, and cells.
-pub data Lead { bytes: Span = 0, cells: ColumnCount = 0 }
+pub data Lead { bytes: Span = 0, cells: LeadCells = 0 }
 
 // The gaps count from the start of the pattern in the lead, and from z after it.
 pub data Row { lead: Lead = Lead {}, cells: Cells = [] }
@@ -41,7 +42,12 @@ pub fn Splitter.new(places: Places, skip: Skip) -> Splitter {
 pub fn Splitter.places(self) -> Places { @points.places }
 
 // Returns the line's point, if it has one, and sets `pattern` and `row`.
-pub fn Splitter.split(edit self, line: [u8], edit pattern: List<u8>, edit row: Row) -> Point? {
+pub inline fn Splitter.split(
+  edit self,
+  line: [u8],
+  edit pattern: List<u8>,
+  edit row: Row,
+) -> Point? {
   require line.size <= max_line_size
 
   // Joining undoes splitting.
@@ -53,17 +59,25 @@ pub fn Splitter.split(edit self, line: [u8], edit pattern: List<u8>, edit row: R
 
   claim pattern.size <= line.size and @places() == (old self).places()
 
-  pattern.clear()
   row.cells.clear()
   row.lead = Lead {}
   x_start = lead_end(line, @skip)
-  point = @points.split(line[x_start..], edit @from_x) else {
+  point = @points.split(line[x_start..], edit pattern) else {
+    pattern.clear()
     pattern.extend(line)
     return none
   }
 
+  // Most lines of a bare scan end here.
+  if x_start == 0 and not pattern.any(byte => byte.is_digit()) {
+    proof is_joined_bare(pattern, point, @places())
+    return point
+  }
+
+  swap(edit pattern, edit @from_x)
+  pattern.clear()
   take_numbers(line[..x_start], 0, edit pattern, edit row.cells)
-  row.lead = Lead { bytes: u16(pattern.size), cells: row.cells.size }
+  row.lead = Lead { bytes: u16(pattern.size), cells: u8(row.cells.size) }
   spec lead = pattern
   spec lead_cells = row.cells
   prove stands_for(lead, lead_cells, line[..x_start])
