@@ -3,12 +3,12 @@
 import crc
 import ./fields { Skip }
 import ./frames { Frame }
-import ./lines { Figure, Point }
+import ./lines { Point }
 import ./planner { Plan, Planner, are_near }
 import ./range_coder { Encoder }
 import ./records { RecordCoder, Scaling, Storage }
 import ./rows { Cell, Lead, Row, Splitter, max_columns }
-import ./scales
+import ./scales { Sample }
 import ./scanner { Beam }
 import ./unpack { Unpacker }
 
@@ -221,10 +221,10 @@ fn put_scales(
 }
 
 // Returns the first numbers in each column, from the stretch's points that are stored in this way.
-fn samples_of(batch: Batch, ahead: [Line], beams: [Beam?], storage: Storage) -> List<List<Figure>> {
-  claim result.size == max_columns and every sample in result { sample.size <= scales.sample_size }
+fn samples_of(batch: Batch, ahead: [Line], beams: [Beam?], storage: Storage) -> List<Sample> {
+  claim result.size == max_columns
 
-  var samples = List.filled(max_columns, List<Figure>()), next_point = 0
+  var samples: List<Sample> = List.filled(max_columns, []), next_point = 0
   for line in ahead {
     if next_point == beams.size { break }
     if not line.has_point { continue }

@@ -35,6 +35,10 @@ pub data Scaling { storage: Storage, column: ColumnIndex, scale: Scale }
 
 const scaling_parts = 5
 
+spec fn Record.bears_on_hit_rows(self) -> Bool {
+  self is :hit(_) | :scanner(_) | :scale(Scaling { storage: :hit, .. })
+}
+
 type Kind = hit | plain | text | setting | scanner | end_of_frame
 
 // A setting begins with a count of places, or else with one of these. The first release had only
@@ -197,16 +201,29 @@ pub fn RecordCoder.get(edit self, edit decoder: Decoder) -> Record fails Damage 
   claim if succeeds and result is not (:hit(_) | :scanner(_)) { identical(@hits, old @hits) }
 
   // Nor does anything else change what their numbers are predicted from, but a scale of their own.
-  claim if succeeds
-      and result is not (:hit(_) | :scanner(_) | :scale(Scaling { storage: :hit, .. })) {
-    identical(@hit_rows, old @hit_rows)
-  }
+  claim if succeeds and not result.bears_on_hit_rows() { identical(@hit_rows, old @hit_rows) }
 
   kind = @get_kind(edit decoder)
   record = @get_body(edit decoder, kind) else fail :bad_record
-  if kind is :hit | :plain | :text and not @patterns.advance(edit decoder) { fail :bad_record }
-  @get_row(edit decoder, kind)
+  if kind is :hit | :plain | :text { @get_line(edit decoder, kind) }
   record
+}
+
+// Reads a line's pattern and row.
+inline fn RecordCoder.get_line(edit self, edit decoder: Decoder, kind: Kind) fails Damage {
+  claim every written: Written {
+    if written.pattern() is some(pattern) and pattern.size <= max_line_size {
+      spec coded = (old self).coded_line(kind, written)
+      if (old decoder).expects(coded.decisions) {
+        succeeds and self == coded.coder and decoder.has_read(coded.decisions, old decoder)
+      }
+    }
+  }
+
+  claim if kind is not :hit { identical(@hit_rows, old @hit_rows) }
+
+  if not @patterns.advance(edit decoder) { fail :bad_record }
+  @get_row(edit decoder, kind)
 }
 
 // Reads what's between a record's kind and its pattern.
@@ -220,6 +237,10 @@ inline fn RecordCoder.get_body(edit self, edit decoder: Decoder, kind: Kind) -> 
           and decoder.has_read(coded.decisions, old decoder)
       }
     }
+  }
+
+  claim if result is some(record) and not record.bears_on_hit_rows() {
+    kind is not :hit and identical(@hit_rows, old @hit_rows)
   }
 
   match kind {
@@ -252,6 +273,10 @@ fn RecordCoder.get_setting(edit self, edit decoder: Decoder) -> Record? {
           and decoder.has_read(coded.decisions, old decoder)
       }
     }
+  }
+
+  claim if result is some(record) and not record.bears_on_hit_rows() {
+    identical(@hit_rows, old @hit_rows)
   }
 
   tag = @settings.get(edit decoder)

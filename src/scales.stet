@@ -5,6 +5,9 @@ import ./styles { Scale, Step, code_count, whole_step }
 
 pub const sample_size = 512
 
+// Some numbers that came one after another.
+pub type Sample = List<Figure> where it.size <= sample_size
+
 // Fewer different values than this may be evenly spaced by chance.
 const fewest_values = 8
 
@@ -15,10 +18,7 @@ const longest_gap = 64.0
 const switch_penalty = 200
 const miss_penalty = 12
 
-// The sample is some numbers that came one after another.
-pub fn choose(current: Scale?, sample: [Figure]) -> Scale {
-  require 0 < sample.size <= sample_size
-
+pub fn choose(current: Scale?, sample: Sample) -> Scale {
   plain = Scale { places: usual_places(sample) }
   var values = sample.filter_map(figure => plain.units_of(figure))
   values.sort()
@@ -97,9 +97,7 @@ fn gaps_like(gaps: [F64], gap: F64) -> [F64] {
 
 // Returns the fewest places that suit 95% of the sample. Each further place is paid for by all of
 // the numbers, and one that's missing only by those that need it.
-fn usual_places(sample: [Figure]) -> lines.ShownPlaces {
-  require sample.size <= sample_size
-
+fn usual_places(sample: Sample) -> lines.ShownPlaces {
   for places in 0..25 {
     if 20 * sample.count(figure => figure.needed > places) <= sample.size { return places }
   }
@@ -108,8 +106,7 @@ fn usual_places(sample: [Figure]) -> lines.ShownPlaces {
 }
 
 // Roughly the bits that the sample would take.
-fn penalty(scale: Scale, sample: [Figure]) -> Int {
-  require sample.size <= sample_size
+fn penalty(scale: Scale, sample: Sample) -> Int {
   claim 0 <= result <= 200 * sample_size
 
   if scale.has_codes { return code_penalty(scale, sample) }
@@ -133,8 +130,7 @@ fn penalty(scale: Scale, sample: [Figure]) -> Int {
 }
 
 // Each code is spelled out once, and then each change takes a jump across part of the list.
-fn code_penalty(scale: Scale, sample: [Figure]) -> Int {
-  require sample.size <= sample_size
+fn code_penalty(scale: Scale, sample: Sample) -> Int {
   claim 0 <= result <= 200 * sample_size
 
   var bits = 0, codes = List<Figure>()

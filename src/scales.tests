@@ -55,6 +55,4 @@ test "a few values that are far apart are taken for codes, but not a few that ar
   expect choose(Scale { has_codes: true }, noise) == Scale {}
 }
 
-test "any sample gets a scale" (current: Scale?, first: Figure, others: List<Figure>) {
-  _ = choose(current, ([first] + others).first_items(sample_size))
-}
+test "any sample gets a scale" (current: Scale?, sample: Sample) { _ = choose(current, sample) }

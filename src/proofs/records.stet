@@ -75,14 +75,29 @@ pub spec fn RecordCoder.coded(self, written: Written) -> Coded<RecordCoder> {
 
   kind = @coded_kind(written.kind(), 0)
   body = kind.coder.coded_body(written)
-  pattern = written.pattern()
-    else return Coded { decisions: kind.decisions + body.decisions, coder: body.coder }
-  end = body.coder.patterns.coded(pattern)
-  row = RecordCoder { ..body.coder, patterns: end.coder }.coded_row(written.kind(), written.row())
-  Coded {
-    decisions: kind.decisions + body.decisions + end.decisions + row.decisions,
-    coder: row.coder,
+  if written.pattern() is none {
+    return Coded { decisions: kind.decisions + body.decisions, coder: body.coder }
   }
+
+  end = body.coder.coded_line(written.kind(), written)
+  Coded { decisions: kind.decisions + body.decisions + end.decisions, coder: end.coder }
+}
+
+spec fn RecordCoder.coded_line(self, kind: Kind, written: Written) -> Coded<RecordCoder> {
+  opaque
+
+  spec pattern = written.pattern() else []
+
+  require pattern.size <= max_line_size
+
+  claim identical(result.coder.hits, @hits) and result.coder.patterns.pattern == pattern
+  claim result.coder.has_rows == @has_rows and result.coder.last_kind == @last_kind
+  claim if @has_rows and kind is :hit { result.coder.hit_rows.row == written.row() }
+  claim if @has_rows and kind is :plain { result.coder.plain_rows.row == written.row() }
+
+  text = @patterns.coded(written.pattern() else [])
+  row = RecordCoder { ..self, patterns: text.coder }.coded_row(kind, written.row())
+  Coded { decisions: text.decisions + row.decisions, coder: row.coder }
 }
 
 spec fn RecordCoder.coded_row(self, kind: Kind, row: Row) -> Coded<RecordCoder> {
