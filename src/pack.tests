@@ -155,3 +155,25 @@ test "a point number before x costs almost nothing" {
   // Strays have no say in the hits' predictions, so each puts the next hit's number out by one.
   expect 8 * extra < bare.count("\n") / 2
 }
+
+test "the numbers of strays and fillers have no bearing on the hits'" {
+  var tame_rng = random.new(1), wild_rng = random.new(1), odd = random.new(2)
+  tame = scan_with(shot => intensity(shot, edit tame_rng), _ => " 0.500000")
+  wild = scan_with(
+    shot => intensity(shot, edit wild_rng),
+    is_stray => if is_stray { " {odd.float().to_fixed(9)}" } else { " 0.500000" },
+  )
+
+  var packer = Packer.new()
+  _ = packer.pack(wild)
+  expect packer.records.scale(:hit, 0).map(scale => scale.level_near(1_000_000)) == 4095
+
+  // Nine places take 30 bits, and the rest is for telling them from the fillers' number.
+  strays = tame.lines().count(line => line.starts_with("512345.") and line.ends_with("0.500000"))
+  expect 8 * (expect_round_trip(wild) - expect_round_trip(tame)) < 45 * strays
+}
+
+fn intensity(shot: tunnel.Shot, edit rng: random.Rng) -> Text {
+  level = (F64(2000 + 5 * shot.beam - 7 * shot.sweep) + 25.0 * rng.normal()).round()
+  " {(level / 4095.0).to_fixed(6)}"
+}

@@ -41,9 +41,8 @@ pub type Trend {
   earlier: Level = 0,
   behind: Level = 0,  // What the last point's beam had in the sweep before.
 
-  // A level, and a change from one to the next, that came twice in a row.
-  usual: Level = 0,
-  step: Change = 0,
+  usual: Level = 0,  // A level that came twice in three points, such as a filler's.
+  step: Change = 0,  // A change from one level to the next that came twice in a row.
 
   // How far the levels have lately been above those around them in the last sweep, in 16ths.
   rise: Int where -32 * max_coordinate <= it <= 32 * max_coordinate = 0,
@@ -112,7 +111,7 @@ pub fn Trend.learn(edit self, clue: Clue, forecast: Forecast, level: Level) {
     @costs[which] = (31 * @costs[which] + bit * u64((level - guess).abs()).bit_width()) / 32
   }
 
-  if level == @last { @usual = level }
+  if level == @last or level == @earlier { @usual = level }
   if level - @last == @last - @earlier and forecast.beams == 1 { @step = level - @last }
   @rise = (7 * @rise + 16 * (level - forecast.around)) / 8
   @earlier = @last
