@@ -9,10 +9,12 @@ import random { Rng }
 import ./angles { Turn, times }
 import ./archives { unpack_all }
 import ./frames { Frame }
-import ./lines { Places, Point }
+import ./lines { Figure, Places, Point }
 import ./range_coder { Encoder }
-import ./records { RecordCoder }
+import ./records { RecordCoder, Scaling, Storage }
+import ./rows { Cell, Field, Lead, Row, max_columns }
 import ./scanner { Beam, Head, Scanner, Shape, index_after, max_beams, max_distance, unit }
+import ./styles { Scale, whole_step }
 
 // Returns a number of up to `bits` bits, with either sign.
 fn signed(edit rng: Rng, bits: Int) -> Int { rng.between(-(1 << bits), 1 << bits) }
@@ -135,4 +137,101 @@ test "every kind of record is written and read as the first release did" {
   expect (archive.size, crc.crc32(0, archive.reversed())) == (134_784, 3098923040)
   expect (text.size, text_checksum) == (3_639_452, 1757811029)
   expect unpack_all(archive) == text
+}
+
+fn any_scale(edit rng: Rng) -> Scale {
+  Scale {
+    places: rng.below(7),
+    step: whole_step + if rng.below(2) == 0 { 0 } else { rng.below(1 << rng.below(40)) },
+    has_codes: rng.below(5) == 0,
+  }
+}
+
+// Most columns are a count, a band or a noisy slope on their scale, with a wild number now and
+// then.
+fn any_cell(edit rng: Rng, column: Int, scale: Scale, beam: Beam, count: Int) -> Cell {
+  if rng.below(40) == 0 { return none }
+
+  level = match column % 4 {
+    0 => 3 * count
+    1 => beam.index * beam.index % 11
+    2 => 40 * (beam.index % 64 - beam.sweep % 8) + signed(edit rng, column)
+    else => if rng.below(9) == 0 { signed(edit rng, rng.below(49)) } else { 7 }
+  }
+
+  units = scale.units_at(level)
+  var digits = units.abs(), needed = u8(scale.places) + u8(rng.below(50) == 0)
+  while needed > 0 and digits % 10 == 0 {
+    digits /= 10
+    needed -= 1
+  }
+
+  shown = if column % 2 == 0 { needed } else { max(needed, u8(scale.places)) }
+  figure = Figure { is_negative: units < 0, digits, needed, shown }
+  var text = List<u8>()
+  figure.print(edit text)
+  Field {
+    gap: u16(column % 2),
+    padding: u16(if column % 3 == 0 { 30 - text.size } else { 1 }),
+    figure,
+  }
+}
+
+fn station_with_rows(
+  edit rng: Rng,
+  edit coder: RecordCoder,
+  device: Scanner,
+) -> (List<u8>, List<u8>) {
+  var encoder = Encoder.new(), text = List<u8>(), head = Head.new(device)
+  coder.put_scanner(edit encoder, device)
+  if not coder.has_rows { coder.put_rows(edit encoder) }
+  scales = List.filled_by(1 + rng.below(max_columns), _ => any_scale(edit rng))
+  for column, scale in scales {
+    for storage in Storage.all {
+      if rng.below(8) > 0 {
+        coder.put_scale(edit encoder, Scaling { storage, column, scale })
+      }
+    }
+  }
+
+  pattern = "peg;a,a,a{",".repeat(max_columns)}\n"
+  for count, beam in any_beams(edit rng, device.beam_count) {
+    point = point_near(edit rng, edit head, beam, 5000 * unit) else continue
+    size = if rng.below(30) == 0 { 1 + rng.below(scales.size) } else { scales.size }
+    row = Row {
+      lead: Lead { bytes: 4, cells: 1 },
+      cells: List.filled_by(
+        size,
+        column => any_cell(edit rng, column, scales[column], beam, count),
+      ),
+    }
+
+    if rng.below(10) == 0 {
+      coder.put_plain(edit encoder, point, pattern, row)
+    } else {
+      coder.put_hit(edit encoder, beam, point, pattern, row)
+    }
+
+    expect rows.join(pattern, point, 0, row, edit text)
+  }
+
+  coder.put_end_of_frame(edit encoder)
+  (encoder.finish(), text)
+}
+
+// If this fails, archives with further numbers can't be read. Don't change the checksums.
+test "rows and scales are written and read as they first were" {
+  var rng = random.new(2), coder = RecordCoder.new(), writer = frames.Writer.new()
+  var archive = List<u8>(), text = List<u8>(), text_checksum = u32(0)
+  for count in [1, 2, 65, 100, 360, 40_000, 100, 360] {
+    (payload, piece) = station_with_rows(edit rng, edit coder, any_scanner(edit rng, count))
+    text.extend(piece)
+    text_checksum = crc.crc32(text_checksum, piece)
+    writer.write(Frame { payload, text_checksum }, edit archive)
+  }
+
+  writer.write(Frame { payload: [], text_checksum }, edit archive)
+  expect unpack_all(archive) == text
+  expect (archive.size, crc.crc32(0, archive.reversed())) == (22_897, 1930929757)
+  expect (text.size, text_checksum) == (490_864, 1614506840)
 }

@@ -18,3 +18,13 @@ expect_scan national_grid.swp 2e00f9119ded301d56d5080d52908d7e092029bc5e7c3c9a29
 # Lines that are padded to fill three batches. One scanner carries on from the first batch into the
 # second, and the next has another unit.
 expect_scan three_batches.swp 33c1607d616d6f176d69e967ab9058034cb54edeecdc8dd8d6738906f5d631dd
+
+# Further columns were text then, so `info` counts no further numbers.
+expect_scan columns_as_text.swp 9b62a9d0f1b60c1683cab7dd13b415c02e7b2e43314c19c415c51e2629f4ca90
+"$PROGRAM" info "$(dirname "$0")/columns_as_text.swp" > info
+diff - info <<'END'
+scanner at 2041.317 5310.885 412.503, tilted 0.40°
+  sweeps in elevation by 2.0000°, and turns by 2.0000° between sweeps
+1,476 points on beams, 2 stored plainly, 0 other lines
+67,784 bytes packed into 10,777, or 58.33 bits a point
+END
