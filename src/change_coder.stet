@@ -54,7 +54,6 @@ fn put_changes<n>(
     spec rest = coded_changes(changes, expected, parts, at)
 
     invariant encoder.decisions + rest.decisions == old encoder.decisions + whole.decisions
-    invariant rest.coder == whole.coder
 
     changes[at].put(edit encoder, parts[at] - expected[at])
   }

@@ -107,7 +107,6 @@ pub fn read_figure(field: [u8]) -> Figure? {
   if numeral.start > 0 or numeral.end < field.size { return none }
 
   Numeral { is_negative, digits, needed, shown, .. } = numeral
-  proof drops_zeros(digits, needed, 0, shown)
   Figure { is_negative, digits, needed: u8(needed), shown: u8(shown) }
 }
 

@@ -106,7 +106,6 @@ inline fn RowCoder.put_cells(edit self, edit encoder: Encoder, clues: Clues, cel
   for at, cell in cells {
     spec rest = @coded_cells(clues, cells, at)
 
-    invariant cells.size == @row.cells.size <= @columns.size <= max_columns
     invariant encoder.decisions + rest.decisions == old encoder.decisions + whole.decisions
     invariant rest.coder == whole.coder
 
@@ -128,7 +127,6 @@ fn RowCoder.get_cells(edit self, edit decoder: Decoder, clues: Clues) fails Dama
   }
 
   for at in 0..@row.cells.size {
-    invariant old @row.cells.size == @row.cells.size <= @columns.size <= max_columns
     invariant every written: List<Cell> {
       spec whole = (old self).coded_cells(clues, written, 0)
       if written.size == @row.cells.size and (old decoder).expects(whole.decisions) {

@@ -79,8 +79,6 @@ pub inline fn Splitter.split(
   take_numbers(line[..x_start], 0, edit pattern, edit row.cells)
   row.lead = Lead { bytes: u16(pattern.size), cells: u8(row.cells.size) }
   spec lead = pattern
-  spec lead_cells = row.cells
-  prove stands_for(lead, lead_cells, line[..x_start])
 
   z_end = lines.point_end(@from_x)
   pattern.extend(@from_x[..z_end])
@@ -90,9 +88,10 @@ pub inline fn Splitter.split(
   take_numbers(rest, field_end(rest, 0), edit pattern, edit row.cells)
   spec kept = pattern[lead.size + z_end..]
   drop_last_names(edit row.cells, row.lead.cells)
-  prove pattern == lead + (@from_x[..z_end] + kept)
-  prove row.cells[..row.lead.cells] == lead_cells
-  prove stands_for(kept, row.cells[row.lead.cells..], rest)
+
+  // Each end of the line is given back by what was kept of it, and its own cells.
+  prove stands_for(lead, row.cells[..row.lead.cells], line[..x_start])
+    and stands_for(kept, row.cells[row.lead.cells..], rest)
   proof puts_together(line, x_start, @from_x, point, @places(), lead, kept, row)
   point
 }
@@ -145,11 +144,7 @@ fn padding_start(text: [u8], from: Size, end: Size) -> Size {
   claim from <= result <= end and text[result..end] == repeated_byte(' ', end - result)
 
   var start = end
-  while start > from and text[start - 1] == ' ' {
-    invariant from <= start <= end and every at in start..end { text[at] == ' ' }
-
-    start -= 1
-  }
+  while start > from and text[start - 1] == ' ' { start -= 1 }
 
   start
 }
@@ -160,12 +155,7 @@ fn drop_last_names(edit cells: Cells, keep: ColumnCount) {
   claim keep <= cells.size and cells[..keep] == (old cells)[..keep]
   claim are_alike(cells[keep..], (old cells)[keep..])
 
-  while cells.size > keep and cells[cells.size - 1] is none {
-    invariant keep <= cells.size and cells[..keep] == (old cells)[..keep]
-    invariant are_alike(cells[keep..], (old cells)[keep..])
-
-    _ = cells.pop()
-  }
+  while cells.size > keep and cells[cells.size - 1] is none { _ = cells.pop() }
 }
 
 // Appends the line that was split into this pattern, point and row. Returns false if the row has a

@@ -135,8 +135,6 @@ fn code_penalty(scale: Scale, sample: Sample) -> Int {
 
   var bits = 0, codes = List<Figure>()
   for at, figure in sample {
-    invariant 0 <= bits <= 200 * at
-
     if at > 0 and figure != sample[at - 1] { bits += u64(codes.size).bit_width() }
     if not codes.has(figure) {
       bits += miss_penalty + u64(figure.digits).bit_width()

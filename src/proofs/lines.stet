@@ -177,15 +177,4 @@ pub proof fn ends_with_z(pattern: [u8], other: [u8], point: Point, places: Place
   spec end = end_of_point(pattern)
   claim end_of_point(pattern[..end] + other) == end
   claim joined(pattern, point, places) == joined(pattern[..end], point, places) + pattern[end..]
-
-  keeps_its_end(pattern[..end], other)
-  keeps_other_bytes(pattern[..end], pattern[end..], point, places)
-}
-
-proof fn keeps_its_end(pattern: [u8], more: [u8]) {
-  require letters_in(pattern) >= 3
-  decreases more.size
-  claim end_of_point(pattern + more) == end_of_point(pattern)
-
-  if more.size > 0 { keeps_its_end(pattern, more[..more.size - 1]) }
 }

@@ -88,13 +88,10 @@ proof fn puts_together(
   claim row.fits(pattern) and joined(pattern, point, places, row) == line
 
   lines.ends_with_z(from_x, kept, point, places)
-  prove pattern[..lead.size] == lead and pattern[lead.size..] == from_x[..z_end] + kept
 }
 
 proof fn is_joined_bare(pattern: [u8], point: Point, places: Places) {
   require lines.letters_in(pattern) >= 3
   claim Row {}.fits(pattern)
   claim joined(pattern, point, places, Row {}) == lines.joined(pattern, point, places)
-
-  lines.ends_with_z(pattern, [], point, places)
 }
