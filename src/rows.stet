@@ -76,7 +76,7 @@ pub inline fn Splitter.split(
 
   swap(edit pattern, edit @from_x)
   pattern.clear()
-  take_numbers(line[..x_start], 0, edit pattern, edit row.cells)
+  take_numbers(line[..x_start], 0, x_start, edit pattern, edit row.cells)
   row.lead = Lead { bytes: u16(pattern.size), cells: u8(row.cells.size) }
   spec lead = pattern
 
@@ -85,7 +85,7 @@ pub inline fn Splitter.split(
 
   // Whatever is joined to z, as in "1e5", is part of its field.
   rest = @from_x[z_end..]
-  take_numbers(rest, field_end(rest, 0), edit pattern, edit row.cells)
+  take_numbers(rest, field_end(rest, 0), without_line_end(rest).size, edit pattern, edit row.cells)
   spec kept = pattern[lead.size + z_end..]
   drop_last_names(edit row.cells, row.lead.cells)
 
@@ -96,15 +96,15 @@ pub inline fn Splitter.split(
   point
 }
 
-// Adds a cell for each field after `from`, and adds the text that isn't taken to the pattern.
-fn take_numbers(text: [u8], from: Size, edit pattern: List<u8>, edit cells: Cells) {
-  require from <= text.size <= max_line_size
+// Adds a cell for each field between `from` and `to`, and adds all other text to the pattern.
+fn take_numbers(text: [u8], from: Size, to: Size, edit pattern: List<u8>, edit cells: Cells) {
+  require max(from, to) <= text.size <= max_line_size
   proved require has_room(cells)
   claim has_room(cells) and pattern.size <= old pattern.size + text.size
   claim (old pattern).is_prefix_of(pattern) and (old cells).is_prefix_of(cells)
   claim stands_for(pattern[old pattern.size..], cells[old cells.size..], text)
 
-  body = without_line_end(text)
+  body = text[..to]
   var numbers = cells.count(cell => cell is not none), at = from, done = 0
   while at < body.size and numbers < max_numbers {
     invariant 0 <= done <= at <= text.size and pattern.size <= old pattern.size + done

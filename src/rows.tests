@@ -35,6 +35,7 @@ test "twelve numbers are taken, however many names there are" {
 
 test "the fields before x may be numbers or names" {
   expect split_one("7,1.500,-2.031,0.250,bolt,  64\n", 1) == (",d,a,d,bolt,\n", "7 text 64")
+  expect split_one("\r 5\r 1 2 3\r", 2) == ("\r 5\r a a a\r", "text text")
   expect split_one("  998 peg_a 1 2 3\n", 2) == (" peg_a a a a\n", "998 text")
   expect split_one(each("1002,5310.915,2041.342\n", "1\n", "\n", "Point,N,E,H\n"), 1) is none
 }
