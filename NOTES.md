@@ -17,8 +17,10 @@
 - A scan is text, from a scanner that stands still. Binary formats such as LAS come back exactly, but their points aren't read. A profiler that's driven along the tunnel shrinks less, and only a limited effort goes into fitting scanners to it.
 - A line's fields are parted by runs of spaces, tabs, commas and semicolons. Besides x, y and z, the first twelve numbers of a point's line are stored as numbers. Names and odd spellings stay text, and don't count among the twelve.
 - A further number stays text if it has a plus, a leading zero as in 007, an exponent, no digit on one side of its point, over 25 decimal places, or over 15 digits, not counting the zeros that end its decimals or come before its first other digit.
-- `pack --skip N` says that N fields, from 0 to 9, come before x. A line with no x, y and z after them is an other line. Any other N, or `--skip` with another command, exits with 2 and writes nothing.
-- `info` counts the further numbers just before its last line, unless there are none.
+- With `--skip N`, a line that has no x, y and z after N fields is an other line. The archive remembers N. An N that isn't from 0 to 9, or `--skip` with another command, exits with 2 and writes nothing.
+- A column's levels are found if they're multiples of one step, as when whole numbers were divided by 4,095. If they were shifted too, as in 0.1 + 0.8 × level / 4,095, every decimal place is paid for.
+- A field that stays text keeps its column, for up to nine on a line, so the numbers after it are still predicted from their own.
+- An archive with no further numbers and no `--skip` is just what the first release wrote. That release refuses any other as damaged.
 - A unit is the last decimal place that the file's points need, such as a millimeter. A batch of 16 MB has one unit, so if over 1% of its lines have more places than the rest, all its points pay for them.
 - Decimal commas, lines that end with a carriage return alone, and floats that are printed in full come back exactly, but needn't shrink well.
 - A scanner that misses over a fifth of its beams isn't always recovered, and a wrong one can cost more than plain points would.

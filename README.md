@@ -17,19 +17,41 @@ The last line prints this. For comparison, `xz -9` makes 1,269,552 bytes of the 
     412,284 points on beams, 432 stored plainly, 0 other lines
     10,730,616 bytes packed into 200,395, or 3.88 bits a point
 
+If the lines have further numbers, it also prints a line such as `1,335,020 further numbers, at most
+4 on a line`, just before the last.
+
 With no file or no `-o`, a command uses standard input or output. It exits with 1 for a damaged
 archive, and with 2 for a wrong command line or a file that it can't read or write.
 
 ## What it takes
-Any file comes back byte for byte. It shrinks well if each line begins with x, y and z, parted by
-spaces, tabs, commas or semicolons, in the order that they were measured. The scanner may lean any
-way, sweep in elevation or in azimuth, go back and forth, miss a fifth of its beams, and move to a
-new station partway through the file. With up to 40% missed, it's usually still found. A missed beam
-may be left out, or written as one fixed point such as `0 0 0`. Headers and further columns are kept,
-as ordinary text.
+Any file comes back byte for byte. It shrinks well if each line has x, y and z, parted by spaces,
+tabs, commas or semicolons, in the order that they were measured. If N fields come before x, such as
+a point's number or name, say so with `pack --skip N`, from 0 to 9. The scanner may lean any way,
+sweep in elevation or in azimuth, go back and forth, miss a fifth of its beams, and move to a new
+station partway through the file. With up to 40% missed, it's usually still found. A missed beam may
+be left out, or written as one fixed point such as `0 0 0`.
+
+Up to twelve further numbers on a point's line are stored as numbers, with no option needed. Headers,
+names and odd spellings such as `007` or `1e5` are kept as text. On a simulated scan of 334,000
+points, which takes 4.0 bits a point when it's bare:
+
+| A column of | Adds bits a point |
+|-|-|
+| intensity, in 4,096 levels with noise of 25 | 7.3 |
+| the same, divided by 4,095 and written to six places, as in PTX | 7.5 |
+| red, green and blue together, each with noise of 2 | 10.7 |
+| bands that are the same in every sweep | 0.02 |
+| a class code, drawn from 2, 17 and 64 | 2.1 |
+| a constant | 0.001 |
+| running point numbers, with `--skip 1` | 0.02 |
+
+Its limits are that a scan has to be text, from a standing scanner, and that decimal commas, lone
+carriage returns and floats that are printed in full needn't shrink well. NOTES.md has the rest.
 
 A simulated scan of 41 million points (1.07 GB) became 17.5 MB. On one core, packing took 16 s and
-77 MB of memory, and unpacking took 7 s and under 2 MB. No real instrument's scan has been tried.
+77 MB of memory, and unpacking took 7 s and under 2 MB. One of 8 million points with five further
+numbers on each line (452 MB) became 21.5 MB, in 14 s and 81 MB, and took 6 s and under 3 MB to
+unpack. No real instrument's scan has been tried.
 
 An error in the angles is information that has to be stored. On a simulated scan of 334,000 points:
 
@@ -43,23 +65,28 @@ An error in the angles is information that has to be stored. On a simulated scan
 ## How it works
 | Step | In src/ |
 |-|-|
-| Split each line into a point and a pattern | lines |
+| Split each line into a point, a row of further numbers and a pattern | fields, lines, rows |
 | Estimate the origin, the lean and both steps, in floating point | resection, search, fit, grid |
 | Assign points to beams, and search again when they stop fitting | tracker, planner |
 | Turn a beam into a ray, with integer tables | angles, scanner |
 | Predict its distance from the last two sweeps | sweeps |
 | Store missed beams, the distance's error and two corrections | hit_coder |
-| Write it all down | records, scanner_coder, pattern_coder, number_coder, range_coder, frames |
+| Turn each further number into a level, on a scale that suits its column | scales, styles |
+| Predict the level from the last sweep and the points before | trends |
+| Store its error, and anything unexpected in how it's written | column_coder, row_coder |
+| Write it all down | records, scanner_coder, pattern_coder, change_coder, number_coder, range_coder, frames |
 
-Only the estimate uses floating point. It's stored as integers, and a poor one only costs bytes.
+Only the estimate and the choice of scales use floating point. Both are stored as integers, and a
+poor one only costs bytes.
 src/proofs/ states each coder's format once, for the proofs of both its directions.
 
 ## What's proved, checked and tested
 **Proved**
-- Joining a line's point and pattern gives back exactly the line that was split.
+- Joining a line's point, further numbers and pattern gives back exactly the line that was split,
+  whatever `--skip` was. Which fields are taken as numbers is only tested.
 - Any run of records that the packer can write is read back from a frame's bytes as it was written:
-  points on beams, plain points, patterns, other lines, units and scanners. That takes in the range,
-  number, pattern, scanner and hit coders. It holds whatever the coders have learned, and leaves both
+  points on beams, plain points, their further numbers, patterns, other lines, units, scales and
+  scanners. That takes in all of the coders. It holds whatever they have learned, and leaves both
   sides having learned the same (`records_come_back`, in src/proofs/records.stet).
 - No input can crash the loop that packs it, unless the packer's own check fails (see below). No
   archive, however it was made, can crash the loop that unpacks it. Neither proof covers running out
@@ -67,13 +94,15 @@ src/proofs/ states each coder's format once, for the proofs of both its directio
 - However much the beams seem to wander, a point is never given a beam that it misses, on either of
   the two other axes, by more than three units and a 256th of its distance. The proof measures that
   from the program's own rays, and their geometry is only tested.
-- Storing or reading a plain point leaves the sweeps, and all else that predicts points on beams, as
-  they were. Nor does it move the place where the packer looks for the next beam.
+- Storing or reading a plain point leaves the sweeps, and all else that predicts points on beams or
+  their further numbers, as they were. Nor does it move the place where the packer looks for the next
+  beam. That the scales for points on beams are chosen from those points alone is only tested.
 - The attempts at finding a scanner are limited. Beyond those that it starts with, the packer gets 75
   for each scanner that it adopts, and three for every 16 stretches of up to 2,048 points. How long an
   attempt takes, and how many scanners are adopted, is only tested.
-- Decoding a point on a beam allocates no memory. The sweeps have one entry for each of the scanner's
-  beams, and the pattern that's held has at most 4,096 bytes.
+- Decoding a point on a beam allocates no memory, and nor does decoding a line's further numbers once
+  their columns are set up. The sweeps have one entry for each of the scanner's beams, the pattern
+  that's held has at most 4,096 bytes, and a row has at most 21 columns, counting names.
 - No frame is decoded unless its CRC, which carries on from the frames before it, is right.
 - The program writes only to standard output or by the library's all-or-nothing save, and only after
   asking whether that output is the input. That the answer is right is only tested.
@@ -90,8 +119,10 @@ src/proofs/ states each coder's format once, for the proofs of both its directio
   limit above are still told from them.
 - How much a scan shrinks and how long it takes, with perfect angles (test/scan.sh) and with wobbling
   ones, many stations, bursts of junk or a moving profiler (test/rough_scans.py).
-- That unpacking as a whole takes no more memory for a longer scan (test/scan.sh).
-- That decoding doesn't vary. The tables, four stored archives (src/unpack.tests,
+- What each kind of column adds to the size, with missed beams and strays too (test/columns.py).
+- That unpacking as a whole takes no more memory for a longer scan (test/scan.sh), and takes it only
+  for the columns that the file has (test/columns.py).
+- That decoding doesn't vary. The tables, five stored archives (src/unpack.tests,
   test/old_archives.sh) and made-up records for the format's corners (src/format.tests) are pinned.
   Only one kind of machine has run those tests, though the last also passes as JavaScript and Wasm.
 - That the CRCs notice damage, and that an output file is replaced whole or not at all.
