@@ -49,7 +49,7 @@ Its limits are that a scan has to be text, from a standing scanner, and that dec
 carriage returns and floats that are printed in full needn't shrink well. NOTES.md has the rest.
 
 A simulated scan of 41 million points (1.07 GB) became 17.5 MB. On one core, packing took 16 s and
-77 MB of memory, and unpacking took 7 s and under 2 MB. One of 8 million points with five further
+85 MB of memory, and unpacking took 7 s and under 2 MB. One of 8 million points with five further
 numbers on each line (452 MB) became 21.5 MB, in 14 s and 81 MB, and took 6 s and under 3 MB to
 unpack. No real instrument's scan has been tried.
 
