@@ -1,7 +1,7 @@
 # Notes
 
 ## Open questions
-- The ticket doesn't list every odd spelling. `-0` and `-0.000` are taken to be numbers. `+4`, `12.` and `.5` stay text, and so does a number of over 15 digits, as a coordinate does. Times since 1970 in microseconds have 16. Are those needed?
+- The ticket for `--first` doesn't say what happens if the archive is damaged after the lines that were asked for. Rule 6 is kept, so it's refused, and the whole archive has to be read to tell. That's quick from a disk, but a slow pipe is waited for. Is a way to look at the start of a damaged or half-copied archive with exit code 0 needed?
 
 ## Rules that must always hold
 1. I get back exactly the file that I packed: every coordinate, in the same order.
@@ -12,12 +12,16 @@
 6. A damaged archive is refused. It never gives me wrong points, and never costs me a file that I had.
 7. Every field comes back byte for byte, on every machine, whatever the columns hold and even if I give the wrong `--skip`.
 8. The further numbers of a point that's stored plainly don't disturb the predictions for points on beams.
+9. What `--first N` gives me is, byte for byte, the start of the file that I packed, and is never more or fewer lines than I asked for, unless the file has fewer.
 
 ## Other rules
 - A scan is text, from a scanner that stands still. Binary formats such as LAS come back exactly, but their points aren't read. A profiler that's driven along the tunnel shrinks less, and only a limited effort goes into fitting scanners to it.
 - A line's fields are parted by runs of spaces, tabs, commas and semicolons. Besides x, y and z, the first twelve numbers of a point's line are stored as numbers. Names and odd spellings stay text, and don't count among the twelve.
-- A further number stays text if it has a plus, a leading zero as in 007, an exponent, no digit on one side of its point, over 25 decimal places, or over 15 digits, not counting the zeros that end its decimals or come before its first other digit.
+- `-0` and `-0.000` are numbers. A further number stays text if it has a plus, a leading zero as in 007, an exponent, no digit on one side of its point, over 25 decimal places, or over 15 digits, not counting the zeros that end its decimals or come before its first other digit.
 - With `--skip N`, a line that has no x, y and z after N fields is an other line. The archive remembers N. An N that isn't from 0 to 9, or `--skip` with another command, exits with 2 and writes nothing.
+- `unpack --first N` counts every line. A line ends with a line feed, however long it is, and never with a carriage return alone. What follows the last line feed is a line too, and nothing is added to it. An N that isn't a whole number from 0 to 1,000,000,000,000, or `--first` with another command, exits with 2 and writes nothing.
+- On a scan of 41 million points, `--first 1000` takes under a tenth of the time of a whole `unpack`, from a file or a pipe.
+- `--first`, even with 0, reads the archive to its end and checks every frame's CRC, so a program that pipes it in is never cut off. It decodes only the frames that hold its lines, so it doesn't notice a later frame whose records are wrong and whose CRCs were made to fit.
 - A column's levels are found if they're multiples of one step, as when whole numbers were divided by 4,095. If they were shifted too, as in 0.1 + 0.8 × level / 4,095, every decimal place is paid for.
 - A field that stays text keeps its column, for up to nine on a line, so the numbers after it are still predicted from their own.
 - An archive with no further numbers and no `--skip` is just what the first release wrote. That release refuses any other as damaged.
@@ -34,4 +38,4 @@
 - What `info` prints is an estimate. It may be far from the real scanner if the points are only about a unit apart or closer, if they only cover a small flat patch, or if over a fifth of the beams are missed.
 - `-o` replaces an existing file. An output that's the input is refused, whether the command line names them or the shell opens them. Two cases can't be stopped: `cat a | sweep pack -o a` makes `a` its own archive, and in `sweep pack a > a` the shell has emptied `a` before the program fails.
 - A run that's killed, even by Ctrl-C, leaves a hidden `.NAME.*.saving~` file beside its output. The next run that writes that output removes it.
-- On standard output, `unpack` prints the frames before a damaged one, and then fails.
+- On standard output, `unpack` prints the frames before a damaged one, or their first N lines with `--first N`, and then fails.
