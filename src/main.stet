@@ -4,6 +4,7 @@ import cli
 import io
 import ./fields { Skip }
 import ./frames { Damage }
+import ./head { Head, LineCount }
 import ./pack
 import ./records { Record }
 import ./rows { Row }
@@ -18,9 +19,9 @@ claim before io.save_or_print(written, _) { is_input(out: written) returned fals
 
 // Shrinks a laser scan, written as lines of x, y and z, and restores it exactly.
 type Command =
-  | pack(Packing)  // turn a scan into an archive
-  | unpack(Files)  // turn an archive back into its scan
-  | info(Files)    // check an archive, and describe the scanners that were recovered
+  | pack(Packing)      // turn a scan into an archive
+  | unpack(Unpacking)  // turn an archive back into its scan
+  | info(Files)        // check an archive, and describe the scanners that were recovered
 
 data Files {
   input: cli.FileOrDash?,  // what to read, in place of standard input
@@ -33,8 +34,15 @@ data Packing {
   skip: Skip = 0,          // how many fields come before x, such as a point number
 }
 
+data Unpacking {
+  input: cli.FileOrDash?,  // what to read, in place of standard input
+  out: cli.FileOrDash?,    // where to write, in place of standard output
+  first: LineCount?,       // write only the first N lines
+}
+
 Command is cli.Cli
 Packing is cli.Cli { input as "FILE", out as "-o --out", skip as "--skip N" }
+Unpacking is cli.Cli { input as "FILE", out as "-o --out", first as "--first N" }
 Files is cli.Cli { input as "FILE", out as "-o --out" }
 
 type OutputIsInput {}
@@ -58,6 +66,24 @@ fn unpack_stream(edit reader: io.Reader, write: fn([u8]) fails io.Error) {
   claim never panics
 
   read_archive(edit reader, write, (_, _) => {})
+}
+
+// The frame that holds the last of the lines is decoded to its end, where its text is checked. The
+// rest are read too, so that a damaged archive is still refused, and a pipe's writer isn't cut off.
+fn unpack_first(edit reader: io.Reader, line_count: LineCount, write: fn([u8]) fails io.Error) {
+  claim never panics
+
+  var unpacker = unpack.Unpacker.new(), first = Head.new(line_count)
+  while not unpacker.is_finished {
+    _ = reader.fill(frames.lookahead)
+    size = if first.is_complete() {
+      unpacker.skip_frame(reader.buffered())
+    } else {
+      unpacker.read_frame(reader.buffered(), piece => write(first.keep(piece)), (_, _) => {})
+    }
+
+    reader.skip(size)
+  }
 }
 
 fn read_archive(
@@ -110,12 +136,15 @@ fn Files.out_path(self) -> Path? { (try @out).path() }
 fn run(command: Command) {
   files = match command {
     :pack(Packing { input, out, .. }) => Files { input, out }
-    :unpack(named) | :info(named) => named
+    :unpack(Unpacking { input, out, .. }) => Files { input, out }
+    :info(named) => named
   }
 
   var reader = files.open()
   io.save_or_print(files.out_path(), write => match command {
     :pack(packing) => pack_stream(edit reader, packing.skip, write)
+    :unpack(Unpacking { first: some(line_count), .. }) =>
+      unpack_first(edit reader, line_count, write)
     :unpack(_) => unpack_stream(edit reader, write)
     :info(_) => write(describe_stream(edit reader))
   })

@@ -1,6 +1,7 @@
 // These tests run the real main on a simulated machine.
 import server/scenarios { CommandResult, check_all_or_nothing, run_command }
 import server/scenarios { read_file, read_file_bytes, write_file }
+import ./archives { pack_all }
 import ./tunnel { Rig, text_of }
 
 const scan = "X Y Z\n1.000 2.000 3.000\n1.010 -0.000 3.500\n"
@@ -50,7 +51,9 @@ test "a missing input, or one that would be replaced, is refused" with scenarios
 test "whatever fails, the output is the old file or the whole new one" with scenarios {
   with_tool(() => {
     _ = pack_scan()
-    check_all_or_nothing(each("pack scan.xyz -o kept", "unpack scan.swp -o kept"))
+    check_all_or_nothing(
+      each("pack scan.xyz -o kept", "unpack scan.swp -o kept", "unpack scan.swp --first 2 -o kept")
+    )
   })
 }
 
@@ -133,5 +136,72 @@ test "info counts the further numbers, if there are any" with scenarios {
     expect run_command("pack {options} -o scan.swp", input: text) == CommandResult {}
     report = run_command("info scan.swp").stdout
     expect report.lines()[1..report.lines().size - 1].join("") == count
+  })
+}
+
+// Checks each way of giving `--first` its archive and its output.
+fn expect_first(archive: [u8], line_count: Int, start: Str) {
+  write_file("first.swp", archive)
+  expect run_command("unpack --first {line_count} first.swp") == CommandResult { stdout: start }
+  expect run_command("unpack --first {line_count} -o kept", input: archive) == CommandResult {}
+  expect read_file("kept") == start
+}
+
+const mixed_lines: List<Text> = [
+  "4\r\n",
+  "10.001 20.002 3.003 -1204 118 109 97\r\n",
+  "\r\n",
+  "10.004 20.012 3.041 -1187 120 110 99\r\n",
+  "0 0 0 0.500000 0 0 0\r\n",
+  "10.007 20.021 3.080 -1190 bolt",
+]
+
+test "--first counts every kind of line, in whichever frames they lie" with scenarios {
+  with_tool(() => {
+    archive = pack_all(mixed_lines.join(""), each(pack.batch_size, 40, 3))
+    for line_count in [0, 1, 2, 3, 4, 5, 6, 7, 1_000_000_000_000] {
+      expect_first(archive, line_count, mixed_lines.first_items(line_count).join(""))
+    }
+  })
+}
+
+test "only a line feed ends a line for --first, however long the line is" with scenarios {
+  with_tool(() => {
+    start = "Point,North,East,Height\rjob 14\n"
+      + "# {"crown ".repeat(each(900, 30_000))}\n"
+      + "998,5310.885,2041.317,412.503\n"
+    text = start + "999,5310.891,2041.322,412.541\n1000,5310.897,2041.327,412.580\n"
+    expect_first(pack_all(text, skip: 1), 3, start)
+  })
+}
+
+test "an empty file has no first lines" with scenarios {
+  with_tool(() => expect_first(pack_all(""), each(0, 1), ""))
+}
+
+test "a wrong --first is refused by name, and nothing is written" with scenarios {
+  with_tool(() => {
+    _ = pack_scan()
+    command = each(
+      "unpack scan.swp --first 1000000000001",
+      "unpack scan.swp --first 18446744073709551617",
+      "unpack scan.swp --first -1",
+      "unpack scan.swp --first 1.5",
+      "unpack scan.swp --first 1e3",
+      "unpack scan.swp --first one",
+      "unpack scan.swp --first=",
+      "unpack scan.swp --first",
+      "pack scan.xyz --first 1",
+      "info scan.swp --first 3",
+    )
+    result = run_command(command + each("", " -o kept"))
+    expect result.exit_code == 2 and result.stdout == "" and result.stderr.contains("--first")
+    expect read_file("kept") == "precious"
+  })
+}
+
+test "the help shows --first" with scenarios {
+  with_tool(() => {
+    expect run_command("unpack --help").stdout.contains("--first N")
   })
 }

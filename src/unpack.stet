@@ -43,6 +43,16 @@ pub fn Unpacker.read_frame<E>(
   size
 }
 
+// Like `read_frame`, but only checks the frame, which is far quicker. The frames after it depend on
+// its records, so they have to be skipped too.
+pub fn Unpacker.skip_frame(edit self, input: [u8]) -> Size {
+  claim if succeeds { 0 < result <= input.size }
+
+  (frame, size) = @frames.read(input)
+  @is_finished = frame.payload.is_empty()
+  size
+}
+
 fn Unpacker.read_records<E>(
   edit self,
   payload: [u8],
