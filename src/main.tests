@@ -205,3 +205,41 @@ test "the help shows --first" with scenarios {
     expect run_command("unpack --help").stdout.contains("--first N")
   })
 }
+
+test "--first refuses an archive that's damaged anywhere, and gives no wrong line" with scenarios {
+  with_tool(() => {
+    var archive = pack_all("1 2 3\n4 5 6\n7 8 9\n", 6)
+    at = each(0..archive.size)
+    match each("flip", "cut", "add") {
+      "flip" => archive[at] ^= 1
+      "cut" => archive.truncate(at)
+      else => archive.insert(at + 1, 'x')
+    }
+
+    whole = run_command("unpack", input: archive)
+    expect whole.exit_code == 1
+    for line_count in 0..3 {
+      expect run_command("unpack --first {line_count}", input: archive)
+        == CommandResult { ..whole, stdout: whole.stdout.first_bytes(6 * line_count) }
+    }
+
+    expect run_command("unpack --first 1 -o kept", input: archive).exit_code == 1
+    expect read_file("kept") == "precious"
+  })
+}
+
+test "--first checks the text of the frame that it stops in" with scenarios {
+  with_tool(() => {
+    // The frame's text comes out in several pieces, and the first line ends in the first of them.
+    archive = pack_all("{"x".repeat(999)}\n".repeat(200))
+    var reader = frames.Reader.new(), writer = frames.Writer.new(), forged = List<u8>()
+    frame = reader.read(archive).0
+    text_checksum = frame.text_checksum ^ 1
+    writer.write(frames.Frame { ..frame, text_checksum }, edit forged)
+    writer.write(frames.Frame { payload: [], text_checksum }, edit forged)
+
+    expect run_command("unpack --first 1 -o kept", input: forged)
+      == CommandResult { exit_code: 1, stderr: "sweep: {Damage.wrong_text.message}\n" }
+    expect read_file("kept") == "precious"
+  })
+}
