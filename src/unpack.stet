@@ -48,6 +48,11 @@ pub fn Unpacker.read_frame<E>(
 pub fn Unpacker.skip_frame(edit self, input: [u8]) -> Size {
   claim if succeeds { 0 < result <= input.size }
 
+  // Nothing is skipped that hasn't passed its check.
+  claim if succeeds {
+    any frames.Reader.read(_, bytes) returned checked { bytes == input and checked.1 == result }
+  }
+
   (frame, size) = @frames.read(input)
   @is_finished = frame.payload.is_empty()
   size
