@@ -20,7 +20,7 @@ claim before io.save_or_print(written, _) { is_input(out: written) returned fals
 // Shrinks a laser scan, written as lines of x, y and z, and restores it exactly.
 type Command =
   | pack(Packing)      // turn a scan into an archive
-  | unpack(Unpacking)  // turn an archive back into its scan
+  | unpack(Unpacking)  // turn an archive back into its scan, or just its start with --first N
   | info(Files)        // check an archive, and describe the scanners that were recovered
 
 data Files {

@@ -202,7 +202,7 @@ test "a wrong --first is refused by name, and nothing is written" with scenarios
 
 test "the help shows --first" with scenarios {
   with_tool(() => {
-    expect run_command("unpack --help").stdout.contains("--first N")
+    expect run_command(each("--help", "unpack --help")).stdout.contains("--first N")
   })
 }
 
