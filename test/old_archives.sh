@@ -7,6 +7,11 @@ expect_scan() {
   "$PROGRAM" unpack "$(dirname "$0")/$1" -o scan.xyz
   digest=$(python3 -c 'import hashlib; print(hashlib.sha256(open("scan.xyz", "rb").read()).hexdigest())')
   [ "$digest" = "$2" ] || { echo "$1 unpacks to other bytes than it used to"; exit 1; }
+
+  for count in 1 1000 1000000; do
+    "$PROGRAM" unpack --first $count "$(dirname "$0")/$1" -o start.xyz
+    head -n $count scan.xyz | cmp - start.xyz
+  done
 }
 
 # Steps of 0.009°, in tenths of a millimeter, some 2,700 km from the grid's origin.

@@ -1,5 +1,6 @@
 #!/bin/sh
-# Packs simulated scans with the built program, and checks their size and the memory to unpack them.
+# Packs simulated scans with the built program, and checks their size, the memory to unpack them,
+# and the time to unpack their first lines.
 set -eu
 tunnel="python3 $(dirname "$0")/tunnel.py"
 
@@ -33,6 +34,10 @@ done
 "$PROGRAM" info long.swp > info
 grep -qF "scanner at 2041.317 5310.885 412.503, tilted 0.40°" info || fail "$(cat info)"
 grep -qF "by 0.1500°, and turns by 0.1500°" info || fail "$(cat info)"
+
+python3 "$(dirname "$0")/first_lines.py" "$PROGRAM" long.xyz long.swp
+"$PROGRAM" unpack --first 2000000 long.swp -o start.xyz
+head -n 2000000 long.xyz | cmp - start.xyz
 
 if [ -e /proc/self/status ]; then
   short=$(peak_memory short.swp short.xyz)
