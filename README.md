@@ -8,6 +8,7 @@ stood and how it turned, and then stores little more than those distances.
     python3 test/tunnel.py > tunnel.xyz    # a simulated scan, if you have none at hand
     ./sweep pack tunnel.xyz -o tunnel.swp
     ./sweep unpack tunnel.swp | cmp - tunnel.xyz
+    ./sweep unpack --first 5 tunnel.swp
     ./sweep info tunnel.swp
 
 The last line prints this. For comparison, `xz -9` makes 1,269,552 bytes of the same file.
@@ -19,6 +20,10 @@ The last line prints this. For comparison, `xz -9` makes 1,269,552 bytes of the 
 
 If the lines have further numbers, it also prints a line such as `1,335,020 further numbers, at most
 4 on a line`, just before the last.
+
+`unpack --first N` writes only the file's first N lines, or all of it if it has no more, for an N
+from 0 to 1,000,000,000,000. Every line counts, and only a line feed ends one. The rest of the
+archive is checked without being decoded, so a damaged one is still refused.
 
 With no file or no `-o`, a command uses standard input or output. It exits with 1 for a damaged
 archive, and with 2 for a wrong command line or a file that it can't read or write.
@@ -46,12 +51,13 @@ points, which takes 4.0 bits a point when it's bare:
 | running point numbers, with `--skip 1` | 0.02 |
 
 Its limits are that a scan has to be text, from a standing scanner, and that decimal commas, lone
-carriage returns and floats that are printed in full needn't shrink well. NOTES.md has the rest.
+carriage returns and floats that are printed in full needn't shrink well. `-0` and `-0.000` are
+numbers, but `+4`, `12.`, `.5` and numbers of over 15 digits stay text. NOTES.md has the rest.
 
 A simulated scan of 41 million points (1.07 GB) became 17.5 MB. On one core, packing took 16 s and
-85 MB of memory, and unpacking took 7 s and under 2 MB. One of 8 million points with five further
-numbers on each line (452 MB) became 21.5 MB, in 14 s and 81 MB, and took 6 s and under 3 MB to
-unpack. No real instrument's scan has been tried.
+85 MB of memory, and unpacking took 7 s and under 2 MB, or 0.03 s with `--first 1000`. One of
+8 million points with five further numbers on each line (452 MB) became 21.5 MB, in 14 s and 81 MB,
+and took 6 s and under 3 MB to unpack. No real instrument's scan has been tried.
 
 An error in the angles is information that has to be stored. On a simulated scan of 334,000 points:
 
@@ -89,8 +95,11 @@ src/proofs/ states each coder's format once, for the proofs of both its directio
   scanners. That takes in all of the coders. It holds whatever they have learned, and leaves both
   sides having learned the same (`records_come_back`, in src/proofs/records.stet).
 - No input can crash the loop that packs it, unless the packer's own check fails (see below). No
-  archive, however it was made, can crash the loop that unpacks it. Neither proof covers running out
-  of memory, or says that the loop ends. `info` isn't covered.
+  archive, however it was made, can crash the loop that unpacks it, with or without `--first`.
+  Neither proof covers running out of memory, or says that the loop ends. `info` isn't covered.
+- Of the text that's decoded, the part that `--first N` keeps is its start, byte for byte, and has N
+  lines, or all of them if there are fewer (src/head.stet). The loop that hands it the text, stops
+  decoding and writes that part is only tested.
 - However much the beams seem to wander, a point is never given a beam that it misses, on either of
   the two other axes, by more than three units and a 256th of its distance. The proof measures that
   from the program's own rays, and their geometry is only tested.
@@ -103,7 +112,8 @@ src/proofs/ states each coder's format once, for the proofs of both its directio
 - Decoding a point on a beam allocates no memory, and nor does decoding a line's further numbers once
   their columns are set up. The sweeps have one entry for each of the scanner's beams, the pattern
   that's held has at most 4,096 bytes, and a row has at most 21 columns, counting names.
-- No frame is decoded unless its CRC, which carries on from the frames before it, is right.
+- No frame is decoded, or skipped by `--first`, unless its CRC, which carries on from the frames
+  before it, is right.
 - The program writes only to standard output or by the library's all-or-nothing save, and only after
   asking whether that output is the input. That the answer is right is only tested.
 
@@ -112,13 +122,14 @@ src/proofs/ states each coder's format once, for the proofs of both its directio
   are left out. So is the limit on a frame's size. `pack` therefore unpacks each batch and compares
   it with the input before writing it, and stops if they differ or a frame is too large. It's proved
   that no batch skips that comparison.
-- `unpack` checks the text's CRC after each frame.
+- `unpack` checks the text's CRC after each frame that it decodes.
 
 **Only tested**
 - That the scanner is found, that good points are given their beams, and that strays nearer than the
   limit above are still told from them.
 - How much a scan shrinks and how long it takes, with perfect angles (test/scan.sh) and with wobbling
   ones, many stations, bursts of junk or a moving profiler (test/rough_scans.py).
+- How long `--first` takes (test/first_lines.py), and that it refuses damage after its lines.
 - What each kind of column adds to the size, with missed beams and strays too (test/columns.py).
 - That unpacking as a whole takes no more memory for a longer scan (test/scan.sh), and takes it only
   for the columns that the file has (test/columns.py).
