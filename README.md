@@ -87,35 +87,37 @@ poor one only costs bytes.
 src/proofs/ states each coder's format once, for the proofs of both its directions.
 
 ## What's proved, checked and tested
+`pack` splits each line into a point, its further numbers and the text around them, and stores those
+as a *record*. Records are grouped into *frames*, and each frame has a checksum (a CRC).
+
 **Proved**
-- Joining a line's point, further numbers and pattern gives back exactly the line that was split,
-  whatever `--skip` was. Which fields are taken as numbers is only tested.
-- Any run of records that the packer can write is read back from a frame's bytes as it was written:
-  points on beams, plain points, their further numbers, patterns, other lines, units, scales and
-  scanners. That takes in all of the coders. It holds whatever they have learned, and leaves both
-  sides having learned the same (`records_come_back`, in src/proofs/records.stet).
-- No input can crash the loop that packs it, unless the packer's own check fails (see below). No
-  archive, however it was made, can crash the loop that unpacks it, with or without `--first`.
-  Neither proof covers running out of memory, or says that the loop ends. `info` isn't covered.
-- Of the text that's decoded, the part that `--first N` keeps is its start, byte for byte, and has N
-  lines, or all of them if there are fewer (src/head.stet). The loop that hands it the text, stops
-  decoding and writes that part is only tested.
-- However much the beams seem to wander, a point is never given a beam that it misses, on either of
-  the two other axes, by more than three units and a 256th of its distance. The proof measures that
-  from the program's own rays, and their geometry is only tested.
-- Storing or reading a plain point leaves the sweeps, and all else that predicts points on beams or
-  their further numbers, as they were. Nor does it move the place where the packer looks for the next
-  beam. That the scales for points on beams are chosen from those points alone is only tested.
-- The attempts at finding a scanner are limited. Beyond those that it starts with, the packer gets 75
-  for each scanner that it adopts, and three for every 16 stretches of up to 2,048 points. How long an
+- A line's parts join up into exactly the line that was split, whatever `--skip` was. Which lines are
+  taken as points, and which fields as numbers, is only tested.
+- Records of every kind are read back from a frame just as they were written, whatever came before
+  them (`records_come_back`, in src/proofs/records.stet).
+- No input can crash packing, unless the packer's own check fails (see below). No archive, however it
+  was made, can crash unpacking, with or without `--first`. That doesn't cover `info`, running out of
+  memory, or a run that never ends.
+- `--first N` keeps exactly the first N lines of the text that it's handed, or all of them if there
+  are fewer (src/head.stet). Handing it the text, stopping and writing the lines are only tested.
+- A frame is only decoded if its CRC is right. The step by which `--first` skips a frame makes the
+  same check. That `--first` takes this step for all the later frames is only tested.
+- A point is never put on a beam that's far from it. Far means that a coordinate is off by more than
+  three in the scan's last decimal place, such as 3 mm, plus a 256th of the point's distance. That the
+  program works out a beam's direction correctly is only tested.
+- Storing or reading a plain point doesn't change the predictions of later beams, their distances or
+  their further numbers, or where the packer looks for the next beam. That strays don't sway the
+  choice of a scanner or of a column's scale is only tested. How a line is written isn't covered: after
+  `0 0 0`, a line with three decimal places costs more.
+- The search for scanners is rationed. Beyond the attempts that it starts with, the packer gets 75 for
+  each scanner that it adopts, and three for every 16 stretches of up to 2,048 points. How long an
   attempt takes, and how many scanners are adopted, is only tested.
-- Decoding a point on a beam allocates no memory, and nor does decoding a line's further numbers once
-  their columns are set up. The sweeps have one entry for each of the scanner's beams, the pattern
-  that's held has at most 4,096 bytes, and a row has at most 21 columns, counting names.
-- No frame is decoded, or skipped by `--first`, unless its CRC, which carries on from the frames
-  before it, is right.
-- The program writes only to standard output or by the library's all-or-nothing save, and only after
-  asking whether that output is the input. That the answer is right is only tested.
+- Decoding a point on a beam takes no new memory, and nor do further numbers once their columns are
+  set up. The stored sweeps have one entry for each beam, and a line's parts are held in at most 21
+  columns and 4,096 bytes of text. The memory for a whole run is only tested.
+- Files are written in just one way, by the library's save, and only after asking whether the output
+  is the input. That the answer is right, and that standard output gets the same care, is only
+  tested. It can't tell what feeds a pipe, so `cat a | sweep unpack --first 5 -o a` loses `a`.
 
 **Checked on every run**
 - The whole round trip isn't proved: the loops that lead from lines to records to frames, and back,
@@ -136,6 +138,7 @@ src/proofs/ states each coder's format once, for the proofs of both its directio
 - That decoding doesn't vary. The tables, five stored archives (src/unpack.tests,
   test/old_archives.sh) and made-up records for the format's corners (src/format.tests) are pinned.
   Only one kind of machine has run those tests, though the last also passes as JavaScript and Wasm.
-- That the CRCs notice damage, and that an output file is replaced whole or not at all.
+- That the CRCs notice damage, and that an output file is replaced whole or not at all. Standard
+  output and pipes are written as the work goes on, so a run that fails may leave part of its output.
 
 slow/full_scan.sh repeats the large run above.
