@@ -48,6 +48,21 @@ test "a missing input, or one that would be replaced, is refused" with scenarios
   })
 }
 
+const archive_refusal = CommandResult {
+  exit_code: 2,
+  stderr: "sweep: the output would replace an archive\n",
+}
+
+test "an archive that's piped in isn't replaced by its first line or its description"
+    with scenarios {
+  with_tool(() => {
+    archive = pack_scan()
+    command = each("unpack --first 1", "info")
+    expect run_command("{command} -o scan.swp", input: archive) == archive_refusal
+    expect read_file_bytes("scan.swp") == archive
+  })
+}
+
 test "whatever fails, the output is the old file or the whole new one" with scenarios {
   with_tool(() => {
     _ = pack_scan()
