@@ -9,7 +9,7 @@
 
 import crc
 
-const signature = "SWP1"
+pub const signature = "SWP1"
 const header_size = 8
 const checksum_size = 4
 

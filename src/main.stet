@@ -132,8 +132,23 @@ fn stat_stdin() -> io.Stat? {
 
 fn Files.out_path(self) -> Path? { (try @out).path() }
 
+// Whether it's a regular file that begins as an archive does, even if the rest is damaged.
+fn is_archive(out: Path?) -> Bool {
+  named = out else return false
+  target = io.stat(named) else return false
+  target.kind is :file
+    and io.open(named).read_exact(0, frames.signature.size) is some(start)
+    and start == frames.signature.bytes
+}
+
 // An output file is only replaced once all of it has been written.
 fn run(command: Command) {
+  // Only a command that keeps the whole of its input may write over an archive.
+  claim before io.save_or_print(written, _) {
+    command is :pack(_) | :unpack(Unpacking { first: none, .. })
+      or is_archive(out: written) returned false
+  }
+
   files = match command {
     :pack(Packing { input, out, .. }) => Files { input, out }
     :unpack(Unpacking { input, out, .. }) => Files { input, out }

@@ -63,6 +63,29 @@ test "an archive that's piped in isn't replaced by its first line or its descrip
   })
 }
 
+test "only --first and info spare a file, and only one that begins as an archive does"
+    with scenarios {
+  with_tool(() => {
+    _ = pack_scan()
+    (command, is_sparing) = each(
+      ("unpack --first 0 scan.swp", true),
+      ("unpack --first 1000 scan.swp", true),
+      ("info scan.swp", true),
+      ("unpack scan.swp", false),
+      ("pack scan.xyz", false),
+    )
+    before = each("SWP1", "SWP1 and damaged", "", "SWP", "SWP2", " SWP1")
+    write_file("kept", before)
+    result = run_command("{command} -o kept")
+    if is_sparing and before.starts_with("SWP1") {
+      expect result == archive_refusal and read_file("kept") == before
+    } else {
+      expect result == CommandResult {} and run_command("{command} -o new") == result
+      expect read_file_bytes("kept") == read_file_bytes("new")
+    }
+  })
+}
+
 test "whatever fails, the output is the old file or the whole new one" with scenarios {
   with_tool(() => {
     _ = pack_scan()

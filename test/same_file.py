@@ -34,6 +34,25 @@ for command, source, target in itertools.product(contents, inputs, outputs):
         else:
             assert result.returncode == 2 and b"would replace the input" in result.stderr, line
 
+# `unpack --first` and `info` replace no archive, whatever they read and however -o names it.
+Path("another").write_bytes(archive)
+sources = ["cat in | {run}", "cat in | {run} /dev/stdin", "{run} another", "{run} < another"]
+sources += ["{run} missing", "echo junk | {run}"]
+targets = ["-o in", "--out ./hard", "-o soft", "-o /dev/stdout >> in"]
+for command, source, target, kept in itertools.product(
+    ["unpack --first 0", "unpack --first 9", "info"], sources, targets, [archive, archive[:4]]
+):
+    Path("in").write_bytes(kept)
+    line = source.format(run=f'"$PROGRAM" {command} {target}')
+    result = subprocess.run(line, shell=True, stderr=subprocess.PIPE)
+    assert Path("in").read_bytes() == kept, f"{line} replaced an archive"
+    assert result.returncode == 2 and b"would replace an archive" in result.stderr, line
+
+# Only a regular file is looked into. To read a named pipe would be to wait for ever.
+os.mkfifo("pipe")
+with subprocess.Popen([program, "unpack", "--first", "1", "another", "-o", "pipe"]):
+    assert subprocess.check_output(["cat", "pipe"], timeout=60) == b"X Y Z\n"
+
 # A socket or a terminal can be both, since what's written to it isn't what's read.
 ours, theirs = socket.socketpair()
 ours.sendall(scan)
