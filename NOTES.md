@@ -1,7 +1,7 @@
 # Notes
 
 ## Open questions
-- The ticket for `--first` doesn't say what happens if the archive is damaged after the lines that were asked for. Rule 6 is kept, so it's refused, and the whole archive has to be read to tell. That's quick from a disk, but a slow pipe is waited for. Is a way to look at the start of a damaged or half-copied archive with exit code 0 needed?
+None.
 
 ## Rules that must always hold
 1. I get back exactly the file that I packed: every coordinate, in the same order.
@@ -13,6 +13,7 @@
 7. Every field comes back byte for byte, on every machine, whatever the columns hold and even if I give the wrong `--skip`.
 8. The further numbers of a point that's stored plainly don't disturb the predictions for points on beams.
 9. What `--first N` gives me is, byte for byte, the start of the file that I packed, and is never more or fewer lines than I asked for, unless the file has fewer.
+10. `unpack --first` and `info` never replace an archive that `-o` names.
 
 ## Other rules
 - A scan is text, from a scanner that stands still. Binary formats such as LAS come back exactly, but their points aren't read. A profiler that's driven along the tunnel shrinks less, and only a limited effort goes into fitting scanners to it.
@@ -21,7 +22,7 @@
 - With `--skip N`, a line that has no x, y and z after N fields is an other line. The archive remembers N. An N that isn't from 0 to 9, or `--skip` with another command, exits with 2 and writes nothing.
 - `unpack --first N` counts every line. A line ends with a line feed, however long it is, and never with a carriage return alone. What follows the last line feed is a line too, and nothing is added to it. An N that isn't a whole number from 0 to 1,000,000,000,000, or `--first` with another command, exits with 2 and writes nothing.
 - On a scan of 41 million points, `--first 1000` takes under a tenth of the time of a whole `unpack`, from a file or a pipe.
-- `--first`, even with 0, reads the archive to its end and checks every frame's CRC, so a program that pipes it in is never cut off. It decodes only the frames that hold its lines, so it doesn't notice a later frame whose records are wrong and whose CRCs were made to fit.
+- `--first`, even with 0, reads the archive to its end and checks every frame's CRC, so damage anywhere is refused, a slow pipe is waited for, and a program that pipes it in is never cut off. It decodes only the frames that hold its lines, so it doesn't notice a later frame whose records are wrong and whose CRCs were made to fit.
 - A column's levels are found if they're multiples of one step, as when whole numbers were divided by 4,095. If they were shifted too, as in 0.1 + 0.8 × level / 4,095, every decimal place is paid for.
 - A field that stays text keeps its column, for up to nine on a line, so the numbers after it are still predicted from their own.
 - An archive with no further numbers and no `--skip` is just what the first release wrote. That release refuses any other as damaged.
@@ -37,5 +38,6 @@
 - It takes at least two sweeps to find a scanner. Where a station changes, a few thousand points may be stored plainly.
 - What `info` prints is an estimate. It may be far from the real scanner if the points are only about a unit apart or closer, if they only cover a small flat patch, or if over a fifth of the beams are missed.
 - `-o` replaces an existing file. An output that's the input is refused, whether the command line names them or the shell opens them. Two cases can't be stopped: `cat a | sweep pack -o a` makes `a` its own archive, and in `sweep pack a > a` the shell has emptied `a` before the program fails.
+- `unpack --first` and `info` look at the file that `-o` names once, before they open their input. If it's the input too, that's what they say. If it's a regular file that they can't read, it may be an archive, so they exit with 2 and leave it.
 - A run that's killed, even by Ctrl-C, leaves a hidden `.NAME.*.saving~` file beside its output. The next run that writes that output removes it.
 - On standard output, `unpack` prints the frames before a damaged one, or their first N lines with `--first N`, and then fails.

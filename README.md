@@ -26,7 +26,9 @@ from 0 to 1,000,000,000,000. Every line counts, and only a line feed ends one. T
 archive is checked without being decoded, so a damaged one is still refused.
 
 With no file or no `-o`, a command uses standard input or output. It exits with 1 for a damaged
-archive, and with 2 for a wrong command line or a file that it can't read or write.
+archive, and with 2 for a wrong command line or a file that it can't read or write. It also exits
+with 2, and writes nothing, if the output is the input, or if `unpack --first` or `info` is given an
+`-o` that names an archive: any regular file that begins with `SWP1`.
 
 ## What it takes
 Any file comes back byte for byte. It shrinks well if each line has x, y and z, parted by spaces,
@@ -116,8 +118,8 @@ as a *record*. Records are grouped into *frames*, and each frame has a checksum 
   set up. The stored sweeps have one entry for each beam, and a line's parts are held in at most 21
   columns and 4,096 bytes of text. The memory for a whole run is only tested.
 - Files are written in just one way, by the library's save, and only after asking whether the output
-  is the input. That the answer is right, and that standard output gets the same care, is only
-  tested. It can't tell what feeds a pipe, so `cat a | sweep unpack --first 5 -o a` loses `a`.
+  is the input. `unpack --first` and `info` also ask whether it's an archive, and only write if it
+  isn't. That the answers are right, and that standard output isn't the input, is only tested.
 
 **Checked on every run**
 - The whole round trip isn't proved: the loops that lead from lines to records to frames, and back,

@@ -45,7 +45,10 @@ Packing is cli.Cli { input as "FILE", out as "-o --out", skip as "--skip N" }
 Unpacking is cli.Cli { input as "FILE", out as "-o --out", first as "--first N" }
 Files is cli.Cli { input as "FILE", out as "-o --out" }
 
-type OutputIsInput {}
+table Refusal      | message: LogLine {
+  replaces_input   | "the output would replace the input"
+  replaces_archive | "the output would replace an archive"
+}
 
 fn pack_stream(edit reader: io.Reader, skip: Skip, write: fn([u8]) fails io.Error) {
   // No input can crash it. It only stops if its own check of the archive fails.
@@ -109,10 +112,11 @@ fn describe_stream(edit reader: io.Reader) -> Text {
   tally.report(text_size, reader.position())
 }
 
-// Opens the input, unless writing the output would replace it.
-fn Files.open(self) -> io.Reader {
+// Opens the input, unless writing the output would replace it, or an archive that's to be spared.
+fn Files.open(self, spares_archives: Bool) -> io.Reader {
   input = if @input is some(named) { named.path() } else { none }
-  if is_input(@out_path(), input) { fail OutputIsInput {} }
+  if is_input(@out_path(), input) { fail Refusal.replaces_input }
+  if spares_archives and is_archive(@out_path()) { fail Refusal.replaces_archive }
   io.reader_or_stdin(input)
 }
 
@@ -155,7 +159,9 @@ fn run(command: Command) {
     :info(named) => named
   }
 
-  var reader = files.open()
+  // What feeds a pipe can't be told, so any archive may be the one that's being looked at.
+  var reader =
+    files.open(spares_archives: command is :info(_) | :unpack(Unpacking { first: some(_), .. }))
   io.save_or_print(files.out_path(), write => match command {
     :pack(packing) => pack_stream(edit reader, packing.skip, write)
     :unpack(Unpacking { first: some(line_count), .. }) =>
@@ -170,7 +176,7 @@ fn main() -> u8 {
   run(command) catch failure {
     return match failure {
       Damage(damage) => io.report(1, "sweep: {damage.message}")
-      OutputIsInput(_) => io.report(2, "sweep: the output would replace the input")
+      Refusal(refusal) => io.report(2, "sweep: {refusal.message}")
       io.Error(error) => io.report(2, "sweep: {error}")
     }
   }
