@@ -1,0 +1,45 @@
+#!/usr/bin/env python3
+"""Packs scans that are awkward in one way each, and holds them to the owner's sizes."""
+
+import functools
+import os
+import subprocess
+import sys
+
+program = os.environ["PROGRAM"]
+tunnel = os.path.join(os.path.dirname(__file__), "tunnel.py")
+
+
+def output_of(*command, input=None):
+    return subprocess.run(command, input=input, stdout=subprocess.PIPE, check=True).stdout
+
+
+@functools.cache
+def scan(options):
+    """Returns its lines."""
+    return output_of(sys.executable, tunnel, *options.split()).decode().splitlines()
+
+
+def check(name, lines, most_bytes, info_has=""):
+    text = "".join(line + "\n" for line in lines).encode()
+    archive = output_of(program, "pack", input=text)
+    assert output_of(program, "unpack", input=archive) == text, name
+    info = output_of(program, "info", input=archive).decode()
+    print(f"{name}: {len(archive):,} bytes")
+    if len(archive) > most_bytes or info_has not in info:
+        failures.append(f"{name} may take {most_bytes:,} bytes, and info says:\n{info}")
+
+
+def with_colours(spelled):
+    for line in scan("--step 0.4 --columns colour"):
+        point, *colours = line.rsplit(" ", 3)
+        yield f"{point} {spelled([int(colour) for colour in colours])}"
+
+
+failures = []
+
+timed = ("%s %d.%06d" % (line, *divmod(1798000000_000000 + 4 * n, 10**6)) for n, line in enumerate(scan("--step 0.4"), 1))
+check("times to the microsecond", timed, 460_000)
+check("colours in hex", with_colours(lambda colours: bytes(colours).hex()), 890_000)
+
+assert not failures, "\n".join(failures)
