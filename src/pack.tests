@@ -177,3 +177,50 @@ fn intensity(shot: tunnel.Shot, edit rng: random.Rng) -> Text {
   level = (F64(2000 + 5 * shot.beam - 7 * shot.sweep) + 25.0 * rng.normal()).round()
   " {(level / 4095.0).to_fixed(6)}"
 }
+
+// Ways of writing a column so that only some of its fields are numbers.
+type Mixture =
+  | long_times
+  | hex_colours
+  | leading_zeros
+  | some_words
+  | many_words
+  | codes_and_words
+  | signs
+  | full_floats
+
+fn Mixture.field(self, shot: tunnel.Shot, edit rng: random.Rng) -> Text {
+  level = 900 + 2 * shot.beam - shot.sweep + rng.below(8)
+  match self {
+    :long_times => "1798000000.{(4 * (150 * shot.sweep + shot.beam)).zero_pad(6)}"
+    :hex_colours => [7, 9, 11].map(share => (level / share + rng.below(4)).hex(2)).join("")
+    :leading_zeros => (level / 10).zero_pad(3)
+    :some_words => if rng.chance(0.05) { "nan" } else { "{level}" }
+    :many_words => if rng.chance(0.9) { "nan" } else { "{level}" }
+    :codes_and_words => ["2", "17", "crown"][rng.below(3)]
+    :signs => if level > 1020 { "+{level - 1020}" } else { "{level - 1020}" }
+    :full_floats => "{F64(level) / 4095.0}"
+  }
+}
+
+// Returns the size of a scan with a mixed field, which has `mark` in front of it.
+fn size_with(mixture: Mixture, layout: Str, mark: Str) -> Size {
+  var text = "", rng = random.new(1)
+  for shot in Rig {}.shots() {
+    line = layout
+      .replace("POINT", text_of([shot.point]).trim())
+      .replace("NUMBER", "{rng.below(50)}")
+      .replace("FIELD", mark + mixture.field(shot, edit rng))
+    text.add("{line}\n")
+  }
+
+  expect_round_trip(text, skip: Int(layout.starts_with("FIELD")))
+}
+
+// With a mark in front, no field of the column is a number.
+test "no column takes more than it would as text" {
+  set_time_limit(120s)
+  mixture = each(Mixture.all)
+  layout = each("POINT FIELD", "FIELD POINT", "POINT,NUMBER,FIELD,NUMBER")
+  expect 100 * size_with(mixture, layout, "") <= 101 * size_with(mixture, layout, "#")
+}
