@@ -4,7 +4,7 @@
 // drifts off as a long scan goes on. So the points are judged a stretch at a time.
 
 import ./lines { Point }
-import ./resection { spread }
+import ./sampling { spread }
 import ./scanner { Beam, Scanner, unit }
 import ./search { attempts_made }
 import ./tracker { Tracker, is_near }

@@ -11,6 +11,7 @@ import vectors { vec3 }
 import ./fit { Dual, Fit, Residual, median, sight }
 import ./grid { Grid, Pose, Vector, vector_of }
 import ./lines { Point }
+import ./sampling { spread }
 import ./scanner { Shape }
 
 // Rounding makes patterns of its own, which swamp pairs that are closer than this many units.
@@ -27,18 +28,6 @@ const counted_pairs = 300
 const shortest_run = 16
 
 pub data Pair { from: Vector, to: Vector }
-
-// Returns up to `count` different positions below `size`, in order. They're spread by the golden
-// ratio, since even spacing could fall in step with the sweeps.
-pub fn spread(size: Size, count: u16) -> List<Int> {
-  claim result.size <= count and every at in result { 0 <= at < size }
-
-  if size <= count { return List.filled_by(size, at => at) }
-  List.filled_by(
-    count,
-    nth => Int((i128(nth) * size) / count + i128(size / count) * (nth * 40503 % 65536) / 65536),
-  )
-}
 
 fn pairs_of(points: [Point], stride: Int, count: u16) -> List<Pair> {
   require stride >= 0

@@ -17,11 +17,3 @@ test "points in no order, or all in one place, have no answer" {
   expect rough_answers(points, 2).is_empty()
   expect rough_answers(List.filled(100, points[0]), 2).is_empty()
 }
-
-test "spread positions are in range, and never repeat" (size: u16, count: u8) {
-  positions = spread(size, count)
-  expect positions.size == min(Int(size), Int(count))
-  for nth, at in positions {
-    expect 0 <= at < size and (nth == 0 or positions[nth - 1] < at)
-  }
-}

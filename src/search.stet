@@ -7,7 +7,8 @@ import math { tau }
 import ./fit { Dual, Fit, Residual, median, rounding_misfit, sight }
 import ./grid { Grid, Vector, vector_of }
 import ./lines { Point }
-import ./resection { Pair, Resection, pair_residual, spread }
+import ./resection { Pair, Resection, pair_residual }
+import ./sampling { spread }
 
 const sample_count = 4000
 
