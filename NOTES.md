@@ -19,6 +19,7 @@ None.
 - A scan is text, from a scanner that stands still. Binary formats such as LAS come back exactly, but their points aren't read. A profiler that's driven along the tunnel shrinks less, and only a limited effort goes into fitting scanners to it.
 - A line's fields are parted by runs of spaces, tabs, commas and semicolons. Besides x, y and z, the first twelve numbers of a point's line are stored as numbers. Names and odd spellings stay text, and don't count among the twelve.
 - `-0` and `-0.000` are numbers. A further number stays text if it has a plus, a leading zero as in 007, an exponent, no digit on one side of its point, over 25 decimal places, or over 15 digits, not counting the zeros that end its decimals or come before its first other digit.
+- A column that often changes between numbers and text, as hex colours and Unix times to the microsecond do, is kept wholly as text if that takes less. Then `info` doesn't count its numbers. This is judged from a sample of each batch, for a line's first 32 fields.
 - With `--skip N`, a line that has no x, y and z after N fields is an other line. The archive remembers N. An N that isn't from 0 to 9, or `--skip` with another command, exits with 2 and writes nothing.
 - `unpack --first N` counts every line. A line ends with a line feed, however long it is, and never with a carriage return alone. What follows the last line feed is a line too, and nothing is added to it. An N that isn't a whole number from 0 to 1,000,000,000,000, or `--first` with another command, exits with 2 and writes nothing.
 - On a scan of 41 million points, `--first 1000` takes under a tenth of the time of a whole `unpack`, from a file or a pipe.

@@ -39,8 +39,9 @@ station partway through the file. With up to 40% missed, it's usually still foun
 be left out, or written as one fixed point such as `0 0 0`.
 
 Up to twelve further numbers on a point's line are stored as numbers, with no option needed. Headers,
-names and odd spellings such as `007` or `1e5` are kept as text. On a simulated scan of 334,000
-points, which takes 4.0 bits a point when it's bare:
+names and odd spellings such as `007` or `1e5` are kept as text. So is all of a column that mixes
+the two, such as colours in hex, if that takes less. On a simulated scan of 334,000 points, which
+takes 4.0 bits a point when it's bare:
 
 | A column of | Adds bits a point |
 |-|-|
@@ -73,7 +74,7 @@ An error in the angles is information that has to be stored. On a simulated scan
 ## How it works
 | Step | In src/ |
 |-|-|
-| Split each line into a point, a row of further numbers and a pattern | fields, lines, rows |
+| Split each line into a point, a row of further numbers and a pattern | fields, lines, rows, mixed |
 | Estimate the origin, the lean and both steps, in floating point | resection, search, fit, grid |
 | Assign points to beams, and search again when they stop fitting | tracker, planner |
 | Turn a beam into a ray, with integer tables | angles, scanner |

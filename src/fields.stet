@@ -5,6 +5,10 @@ pub const max_skip = 9
 // How many fields come before x.
 pub type Skip = Int where 0 <= it <= max_skip
 
+// Some of a line's first fields, counting x, y and z. The lowest bit stands for the first.
+pub type FieldSet = u32
+pub const set_size = 32
+
 pub const separators = ascii_set(" \t,;")
 
 pub fn field_end(text: [u8], start: Size) -> Size {

@@ -1,9 +1,10 @@
 // Turns text into an archive, a batch of lines at a time.
 
 import crc
-import ./fields { Skip }
+import ./fields { FieldSet, Skip }
 import ./frames { Frame }
-import ./lines { Point }
+import ./lines { Places, Point }
+import ./mixed
 import ./planner { Plan, Planner, are_near }
 import ./range_coder { Encoder }
 import ./records { RecordCoder, Scaling, Storage }
@@ -57,11 +58,11 @@ spec fn Batch.is_within(self, text_size: Int) -> Bool {
     and every at in 1..@lines.size { @lines[at - 1].end <= @lines[at].end }
 }
 
-fn split_lines(text: [u8], places: lines.Places, skip: Skip) -> Batch {
+fn split_lines(text: [u8], places: Places, skip: Skip, as_text: FieldSet) -> Batch {
   require text.size <= batch_size
   claim result.is_within(text.size)
 
-  var batch = Batch {}, splitter = Splitter.new(places, skip)
+  var batch = Batch {}, splitter = Splitter.new(places, skip, as_text)
   var pattern = List<u8>(), row = Row {}, pattern_start = 0, start = 0
   while start < text.size {
     invariant batch.is_within(start) and pattern_start <= batch.patterns.size <= start <= text.size
@@ -146,10 +147,52 @@ fn Packer.encode(edit self, text: [u8]) -> List<u8> {
   require text.size <= batch_size
 
   places = lines.usual_places(text, @skip)
-  batch = split_lines(text, places, @skip)
-  var output = List<u8>(), encoder = Encoder.new(), frame_start = 0, next_point = 0
-  var plan = Plan {}, plan_start = 0, row = Row {}
+  var encoder = Encoder.new()
   @records.put_places(edit encoder, places)
+  as_text = @text_fields(edit encoder, text, places)
+  @encode_lines(encoder, text, places, as_text)
+}
+
+// Returns the fields that take less as text, going by how a copy of the packer does on a sample.
+fn Packer.text_fields(edit self, edit encoder: Encoder, text: [u8], places: Places) -> FieldSet {
+  require text.size <= batch_size
+
+  sample = mixed.sample_of(text)
+  candidates = mixed.fields_in(sample, places, @skip)
+  if candidates == 0 { return 0 }
+
+  // Numbers are predicted from the last sweep, so they need a scanner to be judged fairly.
+  if not @planner.has_scanner() {
+    points = split_lines(text, places, @skip, candidates).points
+    if not points.is_empty() { _ = @plan_stretch(edit encoder, points) }
+  }
+
+  mixed.best_as_text(candidates, as_text => {
+    var trial = copy self
+    trial.planner.stop_searching()
+    trial.encode_lines(Encoder.new(), sample, places, as_text).size
+  })
+}
+
+inline fn Packer.plan_stretch(edit self, edit encoder: Encoder, points: [Point]) -> Plan {
+  plan = @planner.plan(points)
+  if plan.new_scanner is some(device) { @records.put_scanner(edit encoder, device) }
+  plan
+}
+
+// Returns the frames for the text's lines. The first begins with what's in `encoder`.
+fn Packer.encode_lines(
+  edit self,
+  take encoder: Encoder,
+  text: [u8],
+  places: Places,
+  as_text: FieldSet,
+) -> List<u8> {
+  require text.size <= batch_size
+
+  batch = split_lines(text, places, @skip, as_text)
+  var output = List<u8>(), frame_start = 0, next_point = 0
+  var plan = Plan {}, plan_start = 0, row = Row {}
   for at, line in batch.lines {
     invariant next_point == batch.lines[..at].count(each => each.has_point)
     invariant 0 <= frame_start <= if at == 0 { 0 } else { batch.lines[at - 1].end }
@@ -161,9 +204,8 @@ fn Packer.encode(edit self, text: [u8]) -> List<u8> {
     pattern = batch.patterns[line.pattern_start..line.pattern_end]
     if line.has_point {
       if next_point == plan_start + plan.beams.size {
-        plan = @planner.plan(batch.points[next_point..])
+        plan = @plan_stretch(edit encoder, batch.points[next_point..])
         plan_start = next_point
-        if plan.new_scanner is some(device) { @records.put_scanner(edit encoder, device) }
         put_scales(edit @records, edit encoder, batch, batch.lines[at..], plan.beams)
       }
 

@@ -203,24 +203,35 @@ fn Mixture.field(self, shot: tunnel.Shot, edit rng: random.Rng) -> Text {
   }
 }
 
-// Returns the size of a scan with a mixed field, which has `mark` in front of it.
-fn size_with(mixture: Mixture, layout: Str, mark: Str) -> Size {
+// The field's digits are written as `zero` and the nine bytes after it.
+fn size_with(mixture: Mixture, layout: Str, zero: u8) -> Size {
   var text = "", rng = random.new(1)
   for shot in Rig {}.shots() {
+    field = mixture.field(shot, edit rng).bytes
+      .map(byte => if byte.is_digit() { byte - '0' + zero } else { byte })
     line = layout
       .replace("POINT", text_of([shot.point]).trim())
       .replace("NUMBER", "{rng.below(50)}")
-      .replace("FIELD", mark + mixture.field(shot, edit rng))
+      .replace("FIELD", field.utf8_lossy())
     text.add("{line}\n")
   }
 
   expect_round_trip(text, skip: Int(layout.starts_with("FIELD")))
 }
 
-// With a mark in front, no field of the column is a number.
+// With letters for its digits, no field of the column is a number.
 test "no column takes more than it would as text" {
   set_time_limit(120s)
   mixture = each(Mixture.all)
   layout = each("POINT FIELD", "FIELD POINT", "POINT,NUMBER,FIELD,NUMBER")
-  expect 100 * size_with(mixture, layout, "") <= 101 * size_with(mixture, layout, "#")
+  expect 100 * size_with(mixture, layout, '0') <= 101 * size_with(mixture, layout, 'P')
+}
+
+test "a column keeps its numbers if the last sweep predicts them, though half are missing" {
+  var rng = random.new(1)
+  text = scan_with(
+    shot => if rng.chance(0.5) { " nan" } else { " #{shot.beam * shot.beam * 7919 % 256}" },
+    _ => "",
+  )
+  expect 10 * expect_round_trip(text.replace("#", "")) < 8 * expect_round_trip(text)
 }

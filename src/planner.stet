@@ -79,11 +79,17 @@ pub type Planner {
   reward: Credits = 0,  // What the scanner may still earn by serving stretches.
   finding: Pacer = Pacer { credits: max_credits },
   refining: Pacer = Pacer { credits: 8 * attempt_price },
+  may_search: Bool = true,
 }
 
 pub fn Planner.new() -> Planner { Planner {} }
 
 pub spec fn Planner.scanner(self) -> Scanner? { scanner_of(@tracker) }
+
+pub fn Planner.has_scanner(self) -> Bool { @tracker is not none }
+
+// From now on it keeps to the scanner that it has.
+pub fn Planner.stop_searching(edit self) { @may_search = false }
 
 spec fn Planner.credits(self) -> Int { @finding.credits + @refining.credits + @reward }
 
@@ -110,7 +116,7 @@ pub fn Planner.plan(edit self, points: [Point]) -> Plan {
   if is_served { @finding = Pacer { credits: @finding.credits } }
 
   edit pacer = if is_served { @refining } else { @finding }
-  if pacer.search(points, trial.penalty) is some(better) {
+  if @may_search and pacer.search(points, trial.penalty) is some(better) {
     new_scanner = better.tracker.map(follower => follower.scanner())
     trial = better
     @reward = if new_scanner is none { 0 } else { max_credits }

@@ -5,7 +5,7 @@
 
 part proofs/rows
 
-import ./fields { Skip, field_end, lead_end, max_skip, separators, without_line_end }
+import ./fields { FieldSet, Skip, field_end, lead_end, max_skip, separators, without_line_end }
 import ./lines { Figure, Places, Point, max_line_size }
 
 const max_numbers = 12
@@ -33,10 +33,11 @@ pub data Row { lead: Lead = Lead {}, cells: Cells = [] }
 
 pub fn Row.is_bare(self) -> Bool { @lead == Lead {} and @cells.is_empty() }
 
-pub type Splitter { points: lines.Splitter, skip: Skip, from_x: List<u8> = [] }
+pub type Splitter { points: lines.Splitter, skip: Skip, as_text: FieldSet, from_x: List<u8> = [] }
 
-pub fn Splitter.new(places: Places, skip: Skip) -> Splitter {
-  Splitter { points: lines.Splitter.new(places), skip }
+// The fields in `as_text` stay text, even if they're numbers.
+pub fn Splitter.new(places: Places, skip: Skip, as_text: FieldSet = 0) -> Splitter {
+  Splitter { points: lines.Splitter.new(places), skip, as_text }
 }
 
 pub fn Splitter.places(self) -> Places { @points.places }
@@ -76,7 +77,7 @@ pub inline fn Splitter.split(
 
   swap(edit pattern, edit @from_x)
   pattern.clear()
-  take_numbers(line[..x_start], 0, x_start, edit pattern, edit row.cells)
+  take_numbers(line[..x_start], 0, x_start, @as_text, edit pattern, edit row.cells)
   row.lead = Lead { bytes: u16(pattern.size), cells: u8(row.cells.size) }
   spec lead = pattern
 
@@ -85,7 +86,14 @@ pub inline fn Splitter.split(
 
   // Whatever is joined to z, as in "1e5", is part of its field.
   rest = @from_x[z_end..]
-  take_numbers(rest, field_end(rest, 0), without_line_end(rest).size, edit pattern, edit row.cells)
+  take_numbers(
+    rest,
+    field_end(rest, 0),
+    without_line_end(rest).size,
+    @as_text >> (@skip + 3),
+    edit pattern,
+    edit row.cells,
+  )
   spec kept = pattern[lead.size + z_end..]
   drop_last_names(edit row.cells, row.lead.cells)
 
@@ -97,7 +105,15 @@ pub inline fn Splitter.split(
 }
 
 // Adds a cell for each field between `from` and `to`, and adds all other text to the pattern.
-fn take_numbers(text: [u8], from: Size, to: Size, edit pattern: List<u8>, edit cells: Cells) {
+// `as_text` counts from the first of those fields.
+fn take_numbers(
+  text: [u8],
+  from: Size,
+  to: Size,
+  as_text: FieldSet,
+  edit pattern: List<u8>,
+  edit cells: Cells,
+) {
   require max(from, to) <= text.size <= max_line_size
   proved require has_room(cells)
   claim has_room(cells) and pattern.size <= old pattern.size + text.size
@@ -105,7 +121,7 @@ fn take_numbers(text: [u8], from: Size, to: Size, edit pattern: List<u8>, edit c
   claim stands_for(pattern[old pattern.size..], cells[old cells.size..], text)
 
   body = text[..to]
-  var numbers = cells.count(cell => cell is not none), at = from, done = 0
+  var numbers = cells.count(cell => cell is not none), at = from, done = 0, texts = as_text
   while at < body.size and numbers < max_numbers {
     invariant 0 <= done <= at <= text.size and pattern.size <= old pattern.size + done
     invariant has_room(cells) and numbers == cells.count(cell => cell is not none)
@@ -115,7 +131,7 @@ fn take_numbers(text: [u8], from: Size, to: Size, edit pattern: List<u8>, edit c
 
     start = body.skip(at, separators)
     end = field_end(body, start)
-    if lines.read_figure(text[start..end]) is some(figure) {
+    if texts & 1 == 0 and lines.read_figure(text[start..end]) is some(figure) {
       padded = padding_start(text, at, start)
       field = Field { gap: u16(padded - done), padding: u16(start - padded), figure }
       proof adds_a_number(
@@ -133,6 +149,7 @@ fn take_numbers(text: [u8], from: Size, to: Size, edit pattern: List<u8>, edit c
     }
 
     at = end
+    texts >>= 1
   }
 
   pattern.extend(text[done..])

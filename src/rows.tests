@@ -1,6 +1,9 @@
 // Returns the pattern, and each cell's number or else "text". It checks that the line comes back.
-fn split_one(line: Str, skip: Skip = 0) -> (Text, Text)? {
-  var splitter = Splitter.new(3, skip), pattern = List<u8>(), row = Row {}, output = List<u8>()
+fn split_one(line: Str, skip: Skip = 0, as_text: FieldSet = 0) -> (Text, Text)? {
+  var splitter = Splitter.new(3, skip, as_text)
+  var pattern = List<u8>()
+  var row = Row {}
+  var output = List<u8>()
   point = try splitter.split(line, edit pattern, edit row)
   expect join(pattern, point, 3, row, edit output) and output == line.bytes
   (pattern.utf8_lossy(), row.cells.map(cell => text_of(cell)).join(" "))
@@ -24,6 +27,10 @@ test "names and odd spellings stay text, and the numbers around them keep their 
     == ("a a a bolt 007 1e5 +6\n", "4 text text text 5")
   expect split_one("1 2 3e5 4\n") == ("a a ae5\n", "4")
   expect split_one("1 2 3-4 crown\n") == ("a a a-4 crown\n", "")
+}
+
+test "a field that's to stay text keeps its column too" {
+  expect split_one("7 8 1 2 3 4,, 5 6\n", 2, 0b100_0010) == (" 8 a a a,, 5\n", "7 text 4 text 6")
 }
 
 test "twelve numbers are taken, however many names there are" {
