@@ -41,5 +41,6 @@ failures = []
 timed = ("%s %d.%06d" % (line, *divmod(1798000000_000000 + 4 * n, 10**6)) for n, line in enumerate(scan("--step 0.4"), 1))
 check("times to the microsecond", timed, 460_000)
 check("colours in hex", with_colours(lambda colours: bytes(colours).hex()), 890_000)
+check("dark colours with %g", with_colours(lambda colours: " ".join("%g" % (c // 4 / 255) for c in colours)), 440_000)
 
 assert not failures, "\n".join(failures)
