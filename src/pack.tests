@@ -235,3 +235,38 @@ test "a column keeps its numbers if the last sweep predicts them, though half ar
   )
   expect 10 * expect_round_trip(text.replace("#", "")) < 8 * expect_round_trip(text)
 }
+
+// As C's %g writes it, or %#g if it keeps its zeros.
+fn to_digits(value: F64, digits: Int, keeps_zeros: Bool) -> Text {
+  if value == 0.0 { return "0" }
+  first_place = value.abs().log10().floor().to_int() else panic("the value is finite")
+  fixed = value.to_fixed(digits - 1 - first_place)
+  if keeps_zeros { fixed } else { copy fixed.without_trailing_zeros() }
+}
+
+// The levels wander from `lowest` to some 60 above it.
+fn size_of_levels(lowest: Int, text_of_level: fn(Int) -> Text) -> Size {
+  var text = "", rng = random.new(1)
+  for shot in Rig {}.shots() {
+    level = lowest + (shot.beam + 3 * shot.sweep) / 6 + rng.below(6)
+    text.add("{text_of([shot.point]).trim()} {text_of_level(level)}\n")
+  }
+
+  expect_round_trip(text)
+}
+
+// Each column passes a power of ten or more, where its count of places changes.
+test "levels take about as much as whole numbers, however many digits they're written to" {
+  set_time_limit(120s)
+  (step, lowest) = each(
+    (1.0 / 255.0, 0),
+    (1.0 / 256.0, 10),
+    (1.0 / 4095.0, 380),
+    (1.0 / 2047.0, -30),
+    (100.0 / 255.0, 5),
+    (0.0174532925199, 30),
+  )
+  (digits, keeps_zeros) = each((6, false), (5, false), (8, false), (6, true))
+  size = size_of_levels(lowest, level => to_digits(F64(level) * step, digits, keeps_zeros))
+  expect 100 * size <= 110 * size_of_levels(lowest, level => "{level}")
+}
