@@ -24,9 +24,9 @@ None.
 - `unpack --first N` counts every line. A line ends with a line feed, however long it is, and never with a carriage return alone. What follows the last line feed is a line too, and nothing is added to it. An N that isn't a whole number from 0 to 1,000,000,000,000, or `--first` with another command, exits with 2 and writes nothing.
 - On a scan of 41 million points, `--first 1000` takes under a tenth of the time of a whole `unpack`, from a file or a pipe.
 - `--first`, even with 0, reads the archive to its end and checks every frame's CRC, so damage anywhere is refused, a slow pipe is waited for, and a program that pipes it in is never cut off. It decodes only the frames that hold its lines, so it doesn't notice a later frame whose records are wrong and whose CRCs were made to fit.
-- A column's levels are found if they're multiples of one step, as when whole numbers were divided by 4,095. If they were shifted too, as in 0.1 + 0.8 × level / 4,095, every decimal place is paid for.
+- A column's levels are found if they're multiples of one step, as when whole numbers were divided by 4,095, and are written to a fixed number of places or to up to ten significant digits, as by `%g`. If they were shifted too, as in 0.1 + 0.8 × level / 4,095, every decimal place is paid for.
 - A field that stays text keeps its column, for up to nine on a line, so the numbers after it are still predicted from their own.
-- An archive with no further numbers and no `--skip` is just what the first release wrote. That release refuses any other as damaged.
+- An archive with no further numbers and no `--skip` can be unpacked by the first release. That release refuses any other as damaged, and a release that came before levels with significant digits refuses those likewise.
 - A unit is the last decimal place that the file's points need, such as a millimeter. A batch of 16 MB has one unit, so if over 1% of its lines have more places than the rest, all its points pay for them.
 - Decimal commas, lines that end with a carriage return alone, and floats that are printed in full come back exactly, but needn't shrink well.
 - A scanner that misses over a fifth of its beams isn't always recovered, and a wrong one can cost more than plain points would.

@@ -181,11 +181,16 @@ fn station_with_rows(
   edit rng: Rng,
   edit coder: RecordCoder,
   device: Scanner,
+  has_precisions: Bool,
 ) -> (List<u8>, List<u8>) {
   var encoder = Encoder.new(), text = List<u8>(), head = Head.new(device)
   coder.put_scanner(edit encoder, device)
   if not coder.has_rows { coder.put_rows(edit encoder) }
-  scales = List.filled_by(1 + rng.below(max_columns), _ => any_scale(edit rng))
+  var scales = List.filled_by(1 + rng.below(max_columns), _ => any_scale(edit rng))
+  if has_precisions {
+    for edit scale in scales { scale.precision = 1 + rng.below(1 + rng.below(15)) }
+  }
+
   for column, scale in scales {
     for storage in Storage.all {
       if rng.below(8) > 0 {
@@ -219,12 +224,13 @@ fn station_with_rows(
   (encoder.finish(), text)
 }
 
-// If this fails, archives with further numbers can't be read. Don't change the checksums.
-test "rows and scales are written and read as they first were" {
+// Returns the size and the checksum of an archive with rows, and then those of its text.
+fn checksums_with_rows(has_precisions: Bool) -> ((Size, u32), (Size, u32)) {
   var rng = random.new(2), coder = RecordCoder.new(), writer = frames.Writer.new()
   var archive = List<u8>(), text = List<u8>(), text_checksum = u32(0)
   for count in [1, 2, 65, 100, 360, 40_000, 100, 360] {
-    (payload, piece) = station_with_rows(edit rng, edit coder, any_scanner(edit rng, count))
+    (payload, piece) =
+      station_with_rows(edit rng, edit coder, any_scanner(edit rng, count), has_precisions)
     text.extend(piece)
     text_checksum = crc.crc32(text_checksum, piece)
     writer.write(Frame { payload, text_checksum }, edit archive)
@@ -232,6 +238,14 @@ test "rows and scales are written and read as they first were" {
 
   writer.write(Frame { payload: [], text_checksum }, edit archive)
   expect unpack_all(archive) == text
-  expect (archive.size, crc.crc32(0, archive.reversed())) == (22_897, 1930929757)
-  expect (text.size, text_checksum) == (490_864, 1614506840)
+  ((archive.size, crc.crc32(0, archive.reversed())), (text.size, text_checksum))
+}
+
+// If these fail, archives with further numbers can't be read. Don't change the checksums.
+test "rows and scales are written and read as they first were" {
+  expect checksums_with_rows(has_precisions: false) == ((22_897, 1930929757), (490_864, 1614506840))
+}
+
+test "so are scales with a precision" {
+  expect checksums_with_rows(has_precisions: true) == ((27_913, 3293283753), (539_156, 1848170419))
 }

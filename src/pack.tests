@@ -238,8 +238,7 @@ test "a column keeps its numbers if the last sweep predicts them, though half ar
 
 // As C's %g writes it, or %#g if it keeps its zeros.
 fn to_digits(value: F64, digits: Int, keeps_zeros: Bool) -> Text {
-  if value == 0.0 { return "0" }
-  first_place = value.abs().log10().floor().to_int() else panic("the value is finite")
+  first_place = value.abs().log10().floor().to_int() else 0  // Zero has no logarithm.
   fixed = value.to_fixed(digits - 1 - first_place)
   if keeps_zeros { fixed } else { copy fixed.without_trailing_zeros() }
 }

@@ -16,7 +16,7 @@ import ./row_coder { Clues, ColumnIndex, RowCoder }
 import ./rows { Row }
 import ./scanner { Beam, Scanner }
 import ./scanner_coder
-import ./styles { Scale, Step }
+import ./styles { Precision, Scale, Step }
 
 pub type Record =
   | hit(Point)        // A line whose point is on a beam.
@@ -301,14 +301,16 @@ inline fn RecordCoder.set_scale(edit self, scaling: Scaling) {
   }
 }
 
+// A precision shares the last part, so that the scales of older archives are ones that have none.
 inline fn Scaling.parts(self) -> [Part; scaling_parts] {
-  [Int(@storage), @column, @scale.places, @scale.step, Int(@scale.has_codes)]
+  form = Int(@scale.has_codes) + 2 * (@scale.precision else 0)
+  [Int(@storage), @column, @scale.places, @scale.step, form]
 }
 
 // Returns none if a part is out of range.
 inline fn Scaling.of_parts(parts: [Part; scaling_parts]) -> Scaling? {
-  [storage, column, places, step, codes] = parts
-  if codes is not (0 | 1) { return none }
+  [storage, column, places, step, form] = parts
+  if form < 0 { return none }
 
   Scaling {
     storage: try Storage.all.get(storage),
@@ -316,7 +318,8 @@ inline fn Scaling.of_parts(parts: [Part; scaling_parts]) -> Scaling? {
     scale: Scale {
       places: try ShownPlaces.of(places),
       step: try Step.of(step),
-      has_codes: codes == 1,
+      has_codes: form % 2 == 1,
+      precision: if form < 2 { none } else { try Precision.of(form / 2) },
     },
   }
 }

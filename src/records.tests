@@ -47,7 +47,8 @@ test "a setting that's out of range is refused" {
     (scale_tag, 1, 21),
     (scale_tag, 2, 26),
     (scale_tag, 3, 0),
-    (scale_tag, 4, 2),
+    (scale_tag, 4, -1),
+    (scale_tag, 4, 32),
   )
   var parts = Scaling { storage: :hit, column: 0, scale: Scale {} }.parts()
   parts[wrong] = value

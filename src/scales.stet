@@ -1,7 +1,7 @@
 // Chooses the scale for a column, from a sample of its numbers. A poor choice only costs bytes.
 
 import ./lines { Coordinate, Figure }
-import ./styles { Scale, Step, code_count, whole_step }
+import ./styles { Precision, Scale, Step, code_count, digit_count, last_place, whole_step }
 
 pub const sample_size = 512
 
@@ -27,6 +27,7 @@ pub fn choose(current: Scale?, sample: Sample) -> Scale {
   var candidates: List<Scale> = [plain]
   if step_of(values) is some(step) { candidates.push(Scale { ..plain, step }) }
   if values.size <= code_count { candidates.push(Scale { ..plain, has_codes: true }) }
+  if with_precision(sample) is some(scale) { candidates.push(scale) }
 
   var best = current else plain
   var least = penalty(best, sample) - if current is none { 0 } else { switch_penalty }
@@ -41,6 +42,60 @@ pub fn choose(current: Scale?, sample: Sample) -> Scale {
   }
 
   best
+}
+
+// Looks for levels that were rounded to a count of significant digits, so that the smaller numbers
+// have more places.
+fn with_precision(sample: Sample) -> Scale? {
+  if sample.all(figure => figure.shown == sample[0].shown) { return none }
+
+  // As with places, a few wild numbers have no say.
+  counts = sample.map(digit_count).sorted()
+  precision = try Precision.of(counts[19 * counts.size / 20])
+  figures = sample.filter(figure => figure.digits > 0 and digit_count(figure) <= precision)
+  last_places = figures.map(figure => last_place(figure, precision)).sorted()
+  if figures.all(figure => figure.needed <= last_places[0]) { return none }
+
+  // At the places of the largest numbers, it's a column like any other.
+  coarsest = last_places[last_places.size / 20]
+  var values: List<Coordinate> = figures.filter_map(figure => {
+    size = try Coordinate.of(try size_at(figure, coarsest).round().to_int())
+    Coordinate(if figure.is_negative { -size } else { size })
+  })
+
+  values.sort()
+  values.dedup()
+  rough = F64(try step_of(values)) / F64(whole_step)
+
+  // The lowest level needs the most places.
+  more = max(precision - 1 - (try rough.log10().floor().to_int(0, 20)), 0)
+  places = try lines.ShownPlaces.of(coarsest + more)
+  step = try agreed_step(figures, places, precision, rough * 10.0.powi(more))
+  Scale { places, step: try Step.of(try (step * F64(whole_step)).round().to_int()), precision }
+}
+
+// Each number allows a narrow range of steps. This returns one that's in the most of them.
+fn agreed_step(figures: [Figure], places: Int, precision: Precision, rough: F64) -> F64? {
+  var lows = List<F64>(), highs = List<F64>()
+  for figure in figures {
+    size = size_at(figure, places)
+    slack = 0.5 * 10.0.powi(places - last_place(figure, precision))
+    level = max((size / rough).round(), 1.0)
+    lows.push((size - slack) / level)
+    highs.push((size + slack) / level)
+  }
+
+  lows.sort()
+  highs.sort()
+  low = try lows.max_by(
+    step => lows.partition_point(each => each <= step) - highs.partition_point(each => each < step)
+  )
+  (low + try highs.first_where(high => high >= low)) / 2.0
+}
+
+// In units of the last of these places.
+fn size_at(figure: Figure, places: Int) -> F64 {
+  F64(figure.digits) * 10.0.powi(places - figure.needed)
 }
 
 // Looks for a step that the values are all multiples of, but for rounding. They're sorted, and no

@@ -47,6 +47,18 @@ test "and those on both sides of zero" {
   expect choose(none, sample).level_near(100_000) == 205
 }
 
+test "numbers that were rounded to significant digits get a precision, and others don't" {
+  significant = divided_sample(
+    each(0..10),
+    4095,
+    share => (share / 6.5).to_fixed(if share < 0.65 { 7 } else { 6 }),
+  )
+  expect choose(none, significant).precision == 6
+  trimmed =
+    divided_sample(0, 4095, share => copy (share / 6.5).to_fixed(6).without_trailing_zeros())
+  expect choose(none, trimmed).precision is none
+}
+
 test "a few values that are far apart are taken for codes, but not a few that are close" {
   var rng = random.new(1)
   codes = sample_of(_ => ["2", "17", "64"][rng.below(3)])

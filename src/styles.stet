@@ -12,12 +12,27 @@ const step_bits = 24
 pub const whole_step = 1 << step_bits
 pub type Step = Int where whole_step <= it <= 1 << 60
 
+// A count of significant digits.
+pub type Precision = Int where 1 <= it <= 15
+
+pub fn digit_count(figure: Figure) -> Int {
+  claim 0 < result <= 19
+
+  max(figure.digits, 1).ilog10() + 1
+}
+
+// The decimal place of the last of these significant digits.
+pub fn last_place(figure: Figure, precision: Precision) -> Int {
+  figure.needed + precision - digit_count(figure)
+}
+
 // A column's unit is the last of this many decimal places, and its levels are a step apart. An
 // intensity that was divided by 4,095 and written to six places has a step of 244.2 units.
 pub data Scale {
   places: ShownPlaces = 0,
   step: Step = whole_step,
   has_codes: Bool = false,  // If so, a level is a place in the list of the values that were seen.
+  precision: Precision? = none,  // What the numbers were rounded to, as by C's %g.
 }
 
 pub const code_count = 16
@@ -39,8 +54,35 @@ pub fn Scale.level_near(self, units: Coordinate) -> Level {
 
 // Rounds to the nearest units that a figure could have.
 pub fn Scale.units_at(self, level: Level) -> Coordinate {
-  units = min((i128(level.abs()) * @step + whole_step / 2) >> step_bits, max_coordinate)
+  exact = i128(level.abs()) * @step
+  nearest = match @precision {
+    some(digits) => rounded(exact, digits)
+    none => (exact + whole_step / 2) >> step_bits
+  }
+
+  units = min(nearest, max_coordinate)
   if level < 0 { -Int(units) } else { Int(units) }
+}
+
+// Returns whole units, with no more significant digits than these. A tie goes to the even digit.
+fn rounded(exact: i128, digits: Precision) -> i128 {
+  require 0 <= exact < 1 << 112
+  claim result >= 0
+
+  var grain = i128(1), rest = min(exact >> step_bits, max_coordinate)
+  limit = 10.pow(digits)
+  for done in 0..15 {
+    invariant 1 <= grain <= 1 << (4 * done) and 0 <= rest <= max_coordinate
+
+    if rest < limit { break }
+
+    rest /= 10
+    grain *= 10
+  }
+
+  left_over = exact - rest * grain * whole_step
+  goes_up = 2 * left_over + rest % 2 > grain * whole_step
+  (rest + Int(goes_up)) * grain
 }
 
 // How a column's last number was written.
@@ -80,15 +122,22 @@ pub fn Style.field_at(self, level: Level) -> Field {
     needed -= 1
   }
 
-  figure = Figure { is_negative: units < 0, digits, needed, shown: max(needed, @fewest_shown) }
+  var figure = Figure { is_negative: units < 0, digits, needed, shown: needed }
+  figure.shown = @places_shown(figure)
   padding = if @width is some(width) { u16(max(width - size_of(figure), 0)) } else { @padding }
   Field { gap: @gap, padding, figure }
+}
+
+// Zeros that are kept only go as far as the last significant digit.
+inline fn Style.places_shown(self, figure: Figure) -> FigurePlaces {
+  precision = @scale.precision else return max(figure.needed, @fewest_shown)
+  u8(max(Int(figure.needed), min(Int(@fewest_shown), last_place(figure, precision))))
 }
 
 // Takes in a field, and what `field_at` had made of its level.
 pub fn Style.learn(edit self, field: Field, expected: Field) {
   figure = field.figure
-  if figure.shown != max(figure.needed, @fewest_shown) { @fewest_shown = figure.shown }
+  if figure.shown != @places_shown(figure) { @fewest_shown = figure.shown }
   if field.padding != expected.padding {
     width = field.padding + size_of(figure)
     @width = if width == @padding + size_of(@last) { Span.of(width) } else { none }

@@ -30,6 +30,19 @@ test "it learns whether trailing zeros are kept or dropped" {
   expect surprises(Scale { places: 3 }, "0.123,2.0,0.12,-1.0,0.5") == "2.0"
 }
 
+test "a level is rounded once to the scale's precision, and a tie goes to the even digit" {
+  scale = Scale { places: 8, step: 390_625 * whole_step, precision: 6 }
+  expect [1, 3, 26, -30, 256].map(level => scale.units_at(level))
+    == [390_625, 1_171_880, 10_156_200, -11_718_800, 100_000_000]
+  expect Scale { step: 149 * whole_step / 10, precision: 1 }.units_at(1) == 10
+}
+
+test "with a precision, kept zeros end at the last significant digit" {
+  scale = Scale { places: 5, precision: 3 }
+  expect surprises(scale, "0.0120,0.120,0.0500,1.00,0.00,0.0990") == "0.0120"
+  expect surprises(scale, "0.012,0.12,0.05,1,0,0.099") == ""
+}
+
 test "it learns whether numbers line up on the right" {
   expect surprises(Scale {}, "  100,   99,-1204,    0,  255") == "  100,   99"
   expect surprises(Scale {}, " 100, 99, -1204, 0, 255") == " 100"
