@@ -43,4 +43,9 @@ check("times to the microsecond", timed, 460_000)
 check("colours in hex", with_colours(lambda colours: bytes(colours).hex()), 890_000)
 check("dark colours with %g", with_colours(lambda colours: " ".join("%g" % (c // 4 / 255) for c in colours)), 440_000)
 
+for step, most_bytes in [(0.4, 500_000), (0.2, 1_000_000)]:
+    both = scan("--step 0.018 --azimuth 80 81") + scan(f"--step {step} --origin 2041.4172 5310.8846 412.5031")
+    station = f"scanner at 2041.417 5310.885 412.503, tilted 0.40°\n  sweeps in elevation by {step:.4f}°"
+    check(f"a fine strip, and then steps of {step}°", both, most_bytes, station)
+
 assert not failures, "\n".join(failures)
