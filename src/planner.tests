@@ -123,3 +123,27 @@ test "fillers for missed beams cost the other points nothing, wherever they fall
 
   expect lost <= rig.sweeps / 10
 }
+
+// The strip's beams are 1 to 3 mm apart, so nearly any point is close to one of them. Refining its
+// scanner has used up the credits for that, as it does when the estimate is poor.
+test "a station with other steps gets its own scanner at once, however near the last it stands" {
+  (fine, step) = each((0.018, 0.06), (0.018, 0.4), (0.036, 0.2), (0.05, 0.08), (0.05, 0.4))
+  strip = Rig { sweeps: 6, first_sweep: 80.0, sweep_step: fine, beams: 5000, beam_step: fine }
+  origin = strip.origin + vec3(each(0.0, 100.0), 0.0, 0.0)
+  beams = (150.0 / step).round().to_int() else panic("the step isn't zero")
+  next = Rig { origin, sweeps: 20_000 / beams, sweep_step: 2.0, beams, beam_step: step }
+  first = strip.points()
+  points = first + next.points()
+
+  var planner = Planner {
+    tracker: Tracker.new(tunnel.true_grid(strip), 0.0, 3000.0),
+    refining: Pacer { credits: 0 },
+  }
+
+  var at = 0
+  while at < first.size + 3 * stretch_size { at += planner.plan(points[at..]).beams.size }
+
+  found = planner.tracker.map(follower => follower.scanner()) else panic("the scanner was lost")
+  expect (360.0 * F64(found.beam_step).ldexp(-64) / step - 1.0).abs() < 1e-3
+  expect (F64(found.origin[0]) / F64(unit) - origin.x).abs() < 1.0
+}
