@@ -37,6 +37,7 @@ None.
 - A line is kept as text, and not as a point, if x or y has an exponent, or if a coordinate has a leading zero as in 07, over 15 digits, or more decimal places than 9 or than 99% of the points around it need.
 - Memory is set aside for two sweeps of a full turn, even if the scanner covered less. A turn may have up to 2^20 beams, and finer scans are stored plainly.
 - It takes at least two sweeps to find a scanner. Where a station changes, a few thousand points may be stored plainly.
+- After a scan whose points are a few units apart, a station within some 20 cm whose steps are nearly the same may be found late, or taken for the same one.
 - What `info` prints is an estimate. It may be far from the real scanner if the points are only about a unit apart or closer, if they only cover a small flat patch, or if over a fifth of the beams are missed.
 - `-o` replaces an existing file. An output that's the input is refused, whether the command line names them or the shell opens them. Two cases can't be stopped: `cat a | sweep pack -o a` makes `a` its own archive, and in `sweep pack a > a` the shell has emptied `a` before the program fails.
 - `unpack --first` and `info` look at the file that `-o` names once, before they open their input. If it's the input too, that's what they say. If it's a regular file that they can't read, it may be an archive, so they exit with 2 and leave it.

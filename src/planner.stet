@@ -46,8 +46,22 @@ const refining_earnings = 1
 // How to store a stretch of points. Each has a beam, or else is stored plainly.
 pub data Plan { new_scanner: Scanner? = none, beams: List<Beam?> = [] }
 
+type Percent = Int where 0 <= it <= 100
+
 // How well a tracker did on a stretch, and the state that it ended in.
-data Trial { tracker: Tracker?, beams: List<Beam?>, penalty: Penalty }
+data Trial {
+  tracker: Tracker?,
+  beams: List<Beam?>,
+  penalty: Penalty,
+  in_turn: Percent,  // How many of the hits were on the next beam.
+}
+
+// Whether its scanner seems to be the one that measured the points. Where beams are a few units
+// apart, any point is near one, even another station's. But those don't take the beams in turn.
+fn Trial.is_served(self, points: [Point], usual_in_turn: Percent) -> Bool {
+  if @penalty <= tolerable_penalty { return true }
+  @in_turn >= usual_in_turn / 2 and @penalty < try_tracker(none, points).penalty * 2 / 3
+}
 
 spec fn scanner_of(tracker: Tracker?) -> Scanner? { tracker.map(follower => follower.scanner()) }
 
@@ -76,7 +90,8 @@ type Pacer {
 // so that it can't hold up the search for the next station.
 pub type Planner {
   tracker: Tracker? = none,
-  reward: Credits = 0,  // What the scanner may still earn by serving stretches.
+  reward: Credits = 0,         // What the scanner may still earn by serving stretches.
+  usual_in_turn: Percent = 0,  // A running average, over the stretches that it has served.
   finding: Pacer = Pacer { credits: max_credits },
   refining: Pacer = Pacer { credits: 8 * attempt_price },
   may_search: Bool = true,
@@ -107,17 +122,22 @@ pub fn Planner.plan(edit self, points: [Point]) -> Plan {
     <= (old self).credits() + 3 + if result.new_scanner is none { 0 } else { 16 * 75 }
 
   var trial = try_tracker(@tracker, points), new_scanner: Scanner? = none
-  is_served =
-    trial.penalty <= tolerable_penalty or trial.penalty < try_tracker(none, points).penalty * 2 / 3
+  is_served = trial.is_served(points, @usual_in_turn)
   payout = if is_served { min(served_earnings, @reward) } else { 0 }
   @reward -= payout
   @finding.earn(max(payout, steady_earnings))
   @refining.earn(refining_earnings)
-  if is_served { @finding = Pacer { credits: @finding.credits } }
+  if is_served {
+    @finding = Pacer { credits: @finding.credits }
+    @usual_in_turn = (7 * @usual_in_turn + trial.in_turn) / 8
+  }
 
   edit pacer = if is_served { @refining } else { @finding }
   if @may_search and pacer.search(points, trial.penalty) is some(better) {
     new_scanner = better.tracker.map(follower => follower.scanner())
+
+    // It was chosen for this stretch, and will do worse on others.
+    @usual_in_turn = better.in_turn / 2
     trial = better
     @reward = if new_scanner is none { 0 } else { max_credits }
     @refining = Pacer { credits: @refining.credits }
@@ -185,15 +205,18 @@ fn try_tracker(take tracker: Tracker?, points: [Point]) -> Trial {
   claim result.suits(points) and scanner_of(result.tracker) == scanner_of(old tracker)
 
   size = min(points.size, stretch_size)
-  var beams: List<Beam?> = List.filled(size, none), penalty = 0
+  var beams: List<Beam?> = List.filled(size, none), penalty = 0, hits = 0, jumps = 0
   for at in 0..size {
-    invariant 0 <= penalty <= at * max_point_penalty
+    invariant 0 <= penalty <= at * max_point_penalty and 0 <= jumps <= hits <= at
 
     if edit tracker is some(follower) {
       expected = follower.next_beam()
       if follower.place(points[at..]) is some(placed) {
         beams[at] = placed.beam
-        penalty += correction_penalty(placed.excess) + jump_penalty * Int(placed.beam != expected)
+        jump = Int(placed.beam != expected)
+        hits += 1
+        jumps += jump
+        penalty += correction_penalty(placed.excess) + jump_penalty * jump
         continue
       }
     }
@@ -204,7 +227,7 @@ fn try_tracker(take tracker: Tracker?, points: [Point]) -> Trial {
     penalty += step_penalty(points[max(at - 1, 0)], points[at])
   }
 
-  Trial { tracker, beams, penalty }
+  Trial { tracker, beams, penalty, in_turn: 100 - 100 * jumps / max(hits, 1) }
 }
 
 // This begins well below one unit, so that a drifting estimate is noticed early.
