@@ -3,6 +3,7 @@
 
 import functools
 import os
+import shlex
 import subprocess
 import sys
 
@@ -17,7 +18,7 @@ def output_of(*command, input=None):
 @functools.cache
 def scan(options):
     """Returns its lines."""
-    return output_of(sys.executable, tunnel, *options.split()).decode().splitlines()
+    return output_of(sys.executable, tunnel, *shlex.split(options)).decode().splitlines()
 
 
 def check(name, lines, most_bytes, info_has=""):
@@ -47,5 +48,9 @@ for step, most_bytes in [(0.4, 500_000), (0.2, 1_000_000)]:
     both = scan("--step 0.018 --azimuth 80 81") + scan(f"--step {step} --origin 2041.4172 5310.8846 412.5031")
     station = f"scanner at 2041.417 5310.885 412.503, tilted 0.40°\n  sweeps in elevation by {step:.4f}°"
     check(f"a fine strip, and then steps of {step}°", both, most_bytes, station)
+
+points = (line.split() for line in scan("--step 0.1 --elevation 0 25 --strays 0 --filler '0 0 0'"))
+padded = ("%10.3f %10.3f %10.3f" % ((0, 0, 0) if n % 250 == 0 else tuple(map(float, point))) for n, point in enumerate(points))
+check("fixed widths, with each sweep's first beam missed", padded, 520_000, " 0 other lines")
 
 assert not failures, "\n".join(failures)
