@@ -39,6 +39,16 @@ test "the usual places ignore a rare line, and zeros that every number ends with
   expect usual_places("0 0 0\n".repeat(5000) + "1.25 2.5 3\n".repeat(5000)) == 2
 }
 
+// The lines have one width, so a sample could fall in step with the sweeps. These counts of sweeps
+// put 2,048 evenly spaced lines one sweep apart, or nearly.
+test "one odd line in each sweep has no say in the usual places, wherever it is" {
+  (usual, odd) = ("1.250 0 0\n", each("0.000 0 0\n", "1.125 0 0\n"))
+  beams = each(200, 250, 256)
+  before = each(0, 1, beams - 1)
+  sweep = usual.repeat(before) + odd + usual.repeat(beams - 1 - before)
+  expect usual_places(sweep.repeat(each(0..8) * 4 + 2024)) == 2
+}
+
 test "a long line is cut into pieces" {
   expect line_end("ab\ncd", 0) == 3 and line_end("ab\ncd", 3) == 5
   expect line_end("x".repeat(5000), 1) == 1 + max_line_size

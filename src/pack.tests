@@ -269,3 +269,21 @@ test "levels take about as much as whole numbers, however many digits they're wr
   size = size_of_levels(lowest, level => to_digits(F64(level) * step, digits, keeps_zeros))
   expect 100 * size <= 110 * size_of_levels(lowest, level => "{level}")
 }
+
+// A third of each sweep is too dark to have an intensity. Each sweep is one stretch, or half of
+// one.
+test "a column's scale suits its whole sweep, wherever the odd part is" {
+  beams = each(2048, 1024)
+  rig = Rig { sweeps: 8192 / beams, beams, beam_step: 0.07, missed: 0.0 }
+  sizes = [0, beams / 3, 2 * beams / 3].map(dark_start => {
+    var text = "", rng = random.new(1)
+    for shot in rig.shots() {
+      level = if 0 <= shot.beam - dark_start < beams / 3 { 0 } else { 2000 + rng.below(64) }
+      text.add("{text_of([shot.point]).trim()} {(F64(level) / 4095.0).to_fixed(6)}\n")
+    }
+
+    expect_round_trip(text)
+  })
+
+  expect sizes.all(size => sizes.all(other => 100 * size <= 105 * other))
+}
