@@ -46,7 +46,7 @@ takes 4.0 bits a point when it's bare:
 | A column of | Adds bits a point |
 |-|-|
 | intensity, in 4,096 levels with noise of 25 | 7.3 |
-| the same, divided by 4,095 and written to six places, as in PTX | 7.5 |
+| the same, divided by 4,095 and written to six places, as in PTX | 7.3 |
 | red, green and blue together, each with noise of 2 | 10.7 |
 | bands that are the same in every sweep | 0.02 |
 | a class code, drawn from 2, 17 and 64 | 2.1 |

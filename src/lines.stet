@@ -8,6 +8,7 @@
 part proofs/lines
 
 import ./fields
+import ./sampling { spread }
 
 pub const max_coordinate = 999_999_999_999_999
 const max_places = 9
@@ -146,10 +147,13 @@ inline fn read_numerals(line: [u8]) -> [Numeral; 3]? {
 // can't make all the others dearer.
 pub fn usual_places(text: [u8], skip: fields.Skip = 0) -> Places {
   var counts = [0; max_places + 1], start = 0
-  while start < text.size {
+  for at in spread(text.size, 2048) {
     invariant 0 <= start <= text.size
       and counts.sum() <= start
       and every count in counts { count >= 0 }
+
+    if at > start { start = line_end(text, at - 1) }
+    if start == text.size { break }
 
     end = line_end(text, start)
     line = text[start..end]
@@ -157,8 +161,7 @@ pub fn usual_places(text: [u8], skip: fields.Skip = 0) -> Places {
       if Places.of(max(x.needed, max(y.needed, z.needed))) is some(places) { counts[places] += 1 }
     }
 
-    skip_to = end - 1 + text.size / 2048
-    start = if skip_to < text.size { line_end(text, skip_to) } else { text.size }
+    start = end
   }
 
   for places in 0..max_places {

@@ -3,13 +3,13 @@
 import crc
 import ./fields { FieldSet, Skip }
 import ./frames { Frame }
-import ./lines { Places, Point }
+import ./lines { Figure, Places, Point }
 import ./mixed
 import ./planner { Plan, Planner, are_near }
 import ./range_coder { Encoder }
 import ./records { RecordCoder, Scaling, Storage }
 import ./rows { Cell, Lead, Row, Splitter, max_columns }
-import ./scales { Sample }
+import ./scales
 import ./scanner { Beam }
 import ./unpack { Unpacker }
 
@@ -250,11 +250,11 @@ fn put_scales(
   if batch.cells.is_empty() { return }
 
   for storage in Storage.all {
-    for column, sample in samples_of(batch, ahead, beams, storage) {
-      if sample.is_empty() { continue }
+    for column, numbers in numbers_of(batch, ahead, beams, storage) {
+      if numbers.is_empty() { continue }
 
       current = coder.scale(storage, column)
-      scale = scales.choose(current, sample)
+      scale = scales.choose(current, scales.sample_from(numbers))
       if current != scale {
         coder.put_scale(edit encoder, Scaling { storage, column, scale })
       }
@@ -262,11 +262,11 @@ fn put_scales(
   }
 }
 
-// Returns the first numbers in each column, from the stretch's points that are stored in this way.
-fn samples_of(batch: Batch, ahead: [Line], beams: [Beam?], storage: Storage) -> List<Sample> {
+// Returns the numbers in each column, from the stretch's points that are stored in this way.
+fn numbers_of(batch: Batch, ahead: [Line], beams: [Beam?], storage: Storage) -> List<List<Figure>> {
   claim result.size == max_columns
 
-  var samples: List<Sample> = List.filled(max_columns, []), next_point = 0
+  var columns: List<List<Figure>> = List.filled(max_columns, []), next_point = 0
   for line in ahead {
     if next_point == beams.size { break }
     if not line.has_point { continue }
@@ -276,13 +276,11 @@ fn samples_of(batch: Batch, ahead: [Line], beams: [Beam?], storage: Storage) -> 
     if is_hit != (storage is :hit) { continue }
 
     for column, cell in batch.cells_of(line) {
-      if cell is some(field) and samples[column].size < scales.sample_size {
-        samples[column].push(field.figure)
-      }
+      if cell is some(field) { columns[column].push(field.figure) }
     }
   }
 
-  samples
+  columns
 }
 
 // Returns the last part of the archive.

@@ -1,11 +1,13 @@
 // Chooses the scale for a column, from a sample of its numbers. A poor choice only costs bytes.
 
 import ./lines { Coordinate, Figure }
+import ./sampling { spread }
 import ./styles { Precision, Scale, Step, code_count, digit_count, last_place, whole_step }
 
-pub const sample_size = 512
+const sample_size = 512
+const run_size = 32
 
-// Some numbers that came one after another.
+// Some runs of numbers that came one after another.
 pub type Sample = List<Figure> where it.size <= sample_size
 
 // Fewer different values than this may be evenly spaced by chance.
@@ -17,6 +19,18 @@ const longest_gap = 64.0
 // Roughly the bits that it takes to change a scale, and to say that a number isn't on one.
 const switch_penalty = 200
 const miss_penalty = 12
+
+// The runs are from all through the numbers, since one part of a sweep may be unlike the rest.
+pub fn sample_from(numbers: [Figure]) -> Sample {
+  var sample: Sample = []
+  for done, nth in spread(numbers.size.ceil_div(run_size), sample_size / run_size) {
+    invariant sample.size <= done * run_size
+
+    sample.extend(numbers[nth * run_size..].first_items(run_size))
+  }
+
+  sample
+}
 
 pub fn choose(current: Scale?, sample: Sample) -> Scale {
   plain = Scale { places: usual_places(sample) }
