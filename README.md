@@ -58,8 +58,8 @@ carriage returns and floats that are printed in full needn't shrink well. `-0` a
 numbers, but `+4`, `12.`, `.5` and numbers of over 15 digits stay text. NOTES.md has the rest.
 
 A simulated scan of 41 million points (1.07 GB) became 17.5 MB. On one core, packing took 16 s and
-85 MB of memory, and unpacking took 7 s and under 2 MB, or 0.02 s with `--first 1000`. One of
-8 million points with five further numbers on each line (452 MB) became 21.5 MB, in 14 s and 81 MB,
+70 MB of memory, and unpacking took 7 s and under 2 MB, or 0.02 s with `--first 1000`. One of
+8 million points with five further numbers on each line (452 MB) became 21.5 MB, in 14 s and 79 MB,
 and took 6 s and under 3 MB to unpack. No real instrument's scan has been tried.
 
 An error in the angles is information that has to be stored. On a simulated scan of 334,000 points:

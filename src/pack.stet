@@ -64,6 +64,11 @@ fn split_lines(text: [u8], places: Places, skip: Skip, as_text: FieldSet) -> Bat
 
   var batch = Batch {}, splitter = Splitter.new(places, skip, as_text)
   var pattern = List<u8>(), row = Row {}, pattern_start = 0, start = 0
+
+  // Lists that grow side by side leave holes in the heap.
+  line_count = text.count(byte => byte == '\n') + 1
+  batch.lines.reserve(line_count)
+  batch.points.reserve(line_count)
   while start < text.size {
     invariant batch.is_within(start) and pattern_start <= batch.patterns.size <= start <= text.size
     invariant batch.cells.size <= max_columns * start
