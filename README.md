@@ -113,8 +113,9 @@ as a *record*. Records are grouped into *frames*, and each frame has a checksum 
   choice of a scanner or of a column's scale is only tested. How a line is written isn't covered: after
   `0 0 0`, a line with three decimal places costs more.
 - The search for scanners is rationed. Beyond the attempts that it starts with, the packer gets 75 for
-  each scanner that it adopts, and three for every 16 stretches of up to 2,048 points. How long an
-  attempt takes, and how many scanners are adopted, is only tested.
+  each scanner that it adopts, and three for every 16 stretches of up to 2,048 points. Trying a mixed
+  column both ways makes no search, but may count a batch's first stretch twice. How long an attempt
+  takes, and how many scanners are adopted, is only tested.
 - Decoding a point on a beam takes no new memory, and nor do further numbers once their columns are
   set up. The stored sweeps have one entry for each beam, and a line's parts are held in at most 21
   columns and 4,096 bytes of text. The memory for a whole run is only tested.

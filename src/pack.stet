@@ -162,6 +162,9 @@ fn Packer.encode(edit self, text: [u8]) -> List<u8> {
 fn Packer.text_fields(edit self, edit encoder: Encoder, text: [u8], places: Places) -> FieldSet {
   require text.size <= batch_size
 
+  // A copy's searches would be paid for with credits that the packer then still had.
+  claim before Packer.encode_lines(copied, _, _, _, _) { not copied.planner.may_search }
+
   sample = mixed.sample_of(text)
   candidates = mixed.fields_in(sample, places, @skip)
   if candidates == 0 { return 0 }

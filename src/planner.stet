@@ -94,7 +94,7 @@ pub type Planner {
   usual_in_turn: Percent = 0,  // A running average, over the stretches that it has served.
   finding: Pacer = Pacer { credits: max_credits },
   refining: Pacer = Pacer { credits: 8 * attempt_price },
-  may_search: Bool = true,
+  pub readonly may_search: Bool = true,
 }
 
 pub fn Planner.new() -> Planner { Planner {} }
@@ -120,6 +120,8 @@ pub fn Planner.plan(edit self, points: [Point]) -> Plan {
   // Every attempt at a search is paid for. A stretch earns 3/16 of one, and a new scanner 75.
   claim 16 * attempts_made() + @credits()
     <= (old self).credits() + 3 + if result.new_scanner is none { 0 } else { 16 * 75 }
+
+  claim @may_search == old @may_search and (@may_search or attempts_made() == 0)
 
   var trial = try_tracker(@tracker, points), new_scanner: Scanner? = none
   is_served = trial.is_served(points, @usual_in_turn)
