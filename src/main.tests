@@ -130,6 +130,14 @@ const numbered = "Point,North,East,Height,Code\n"
   + "\n"
   + "5,5310.921,2041.347,412.734,2\n"
 
+const awkward = "  2042.185   5310.895    411.000 1798000000.000004 8a7466 0.137255\n"
+  + "  2042.198   5310.895    411.002 1798000000.000008 887466 0.0980392\n"
+  + "     0.000      0.000      0.000\n"
+  + "  2042.213   5310.895    411.001 1798000000.000012 087466 0.1\n"
+  + "  2042.227   5310.895    411.000 1798000000.000016 88e466 0.00392157\n"
+  + "  2042.241   5310.896    411.001 1798000000.000020 000000 0\n"
+  + "  2042.256   5310.896    411.002 9999999999.999999 ffffff 1"
+
 const uneven = "1.000 2.000 3.000\n"
   + "1.001 2.002 3.003 40 50\n"
   + "1.002 2.004 3.006 41\n"
@@ -141,6 +149,23 @@ test "every field comes back, even with the wrong --skip" with scenarios {
       each(("", with_colours), ("--skip 1", numbered), ("--skip 0", numbered), ("--skip 9", uneven))
     expect run_command("pack {options} -o scan.swp", input: text) == CommandResult {}
     expect run_command("unpack scan.swp") == CommandResult { stdout: text }
+  })
+}
+
+test "an archive outlasts a look at another, and only a pack replaces it" with scenarios {
+  with_tool(() => {
+    write_file("a.xyz", awkward)
+    write_file("b.xyz", "1.000 2.000 3.000\n1.001 2.002 3.003\n")
+    expect run_command("pack a.xyz -o a.swp") == CommandResult {}
+    expect run_command("pack b.xyz -o b.swp") == CommandResult {}
+    expect run_command("unpack --first 1 b.swp -o a.swp") == archive_refusal
+    expect run_command("info b.swp -o a.swp") == archive_refusal
+    expect run_command("unpack a.swp") == CommandResult { stdout: awkward }
+
+    expect run_command("unpack --first 2 a.swp -o b.xyz") == CommandResult {}
+    expect run_command("pack b.xyz -o a.swp") == CommandResult {}
+    expect run_command("unpack a.swp")
+      == CommandResult { stdout: awkward.lines()[..2].join("\n") + "\n" }
   })
 }
 
