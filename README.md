@@ -53,10 +53,6 @@ takes 4.0 bits a point when it's bare:
 | a constant | 0.001 |
 | running point numbers, with `--skip 1` | 0.02 |
 
-Its limits are that a scan has to be text, from a standing scanner, and that decimal commas, lone
-carriage returns and floats that are printed in full needn't shrink well. `-0` and `-0.000` are
-numbers, but `+4`, `12.`, `.5` and numbers of over 15 digits stay text. NOTES.md has the rest.
-
 A simulated scan of 41 million points (1.07 GB) became 17.5 MB. On one core, packing took 16 s and
 70 MB of memory, and unpacking took 7 s and under 2 MB, or 0.02 s with `--first 1000`. One of
 8 million points with five further numbers on each line (452 MB) became 21.5 MB, in 14 s and 79 MB,
@@ -70,6 +66,19 @@ An error in the angles is information that has to be stored. On a simulated scan
 | is off by 8 arc seconds in each angle | 4.8 | 0.9 |
 | is off by 30 arc seconds | 7.1 | 1.5 |
 | is a profiler that moves 2 cm between sweeps | 14.4 | 6 |
+
+## Limits
+- A scan has to be text, from a standing scanner. Quoted CSV and UTF-16 are kept as text.
+- Decimal commas, lone carriage returns and floats that are printed in full needn't shrink well.
+- These shrink less: a head that keeps turning during a sweep, stations of a few thousand points,
+  padded columns without their trailing zeros, and a z with fewer places than x and y.
+- A wild distance on a beam, from dust or a second return, makes later points dearer. So does a
+  filler that's written unlike its neighbours. The rule that a point far from any beam doesn't
+  disturb later predictions covers neither.
+- `-0` and `-0.000` are numbers, but `+4`, `12.`, `.5` and numbers of over 15 digits stay text.
+- `info` may list a scanner that never existed, and may count a line of over 4,096 bytes as several.
+
+NOTES.md has the rest.
 
 ## How it works
 | Step | In src/ |
@@ -137,6 +146,8 @@ as a *record*. Records are grouped into *frames*, and each frame has a checksum 
   ones, many stations, bursts of junk or a moving profiler (test/rough_scans.py).
 - How long `--first` takes (test/first_lines.py), and that it refuses damage after its lines.
 - What each kind of column adds to the size, with missed beams and strays too (test/columns.py).
+- The size of columns that mix numbers and text or are written with `%g`, of a station just after a
+  fine scan, and of lines that all have one width (test/sizes.py).
 - That unpacking as a whole takes no more memory for a longer scan (test/scan.sh), and takes it only
   for the columns that the file has (test/columns.py).
 - That decoding doesn't vary. The tables, five stored archives (src/unpack.tests,
