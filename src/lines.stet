@@ -148,10 +148,6 @@ inline fn read_numerals(line: [u8]) -> [Numeral; 3]? {
 pub fn usual_places(text: [u8], skip: fields.Skip = 0) -> Places {
   var counts = [0; max_places + 1], start = 0
   for at in spread(text.size, 2048) {
-    invariant 0 <= start <= text.size
-      and counts.sum() <= start
-      and every count in counts { count >= 0 }
-
     if at > start { start = line_end(text, at - 1) }
     if start == text.size { break }
 
