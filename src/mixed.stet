@@ -58,7 +58,8 @@ pub fn fields_in(sample: [u8], places: Places, skip: Skip) -> FieldSet {
     if count >= fewest_changes { mixed |= 1 << nth }
   }
 
-  mixed
+  // A plus in front of x, y or z doesn't make it text.
+  mixed & ~(0b111 << skip)
 }
 
 // Returns those of the mixed fields that are best kept as text. `size_with` tries a choice.

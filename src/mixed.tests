@@ -7,6 +7,7 @@ test "a field is mixed if it often changes between a number and text" {
   }
 
   expect fields_in(text, 0, 1) == 0b100_0001
+  expect fields_in("+1 2 3\n-1 2 +3\n".repeat(100), 0, 0) == 0
 }
 
 test "a sample is whole lines, from all through the text" {
