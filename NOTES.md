@@ -26,7 +26,7 @@ None.
 - `--first`, even with 0, reads the archive to its end and checks every frame's CRC, so damage anywhere is refused, a slow pipe is waited for, and a program that pipes it in is never cut off. It decodes only the frames that hold its lines, so it doesn't notice a later frame whose records are wrong and whose CRCs were made to fit.
 - A column's levels are found if they're multiples of one step, as when whole numbers were divided by 4,095, and are written to a fixed number of places or to up to ten significant digits, as by `%g`. If they were shifted too, as in 0.1 + 0.8 × level / 4,095, every decimal place is paid for.
 - A field that stays text keeps its column, for up to nine on a line, so the numbers after it are still predicted from their own.
-- An archive with no further numbers and no `--skip` can be unpacked by the first release. That release refuses any other as damaged, and a release that came before levels with significant digits refuses those likewise.
+- An archive with no further numbers and no `--skip` can be unpacked by the first release. That release refuses any other as damaged. An archive whose levels are written to significant digits needs this release or a later one.
 - A unit is the last decimal place that the file's points need, such as a millimeter. A batch of 16 MB has one unit, so if over 1% of its lines have more places than the rest, all its points pay for them.
 - Decimal commas, lines that end with a carriage return alone, and floats that are printed in full come back exactly, but needn't shrink well.
 - A scanner that misses over a fifth of its beams isn't always recovered, and a wrong one can cost more than plain points would.
@@ -39,7 +39,7 @@ None.
 - It takes at least two sweeps to find a scanner. Where a station changes, a few thousand points may be stored plainly.
 - After a scan whose points are a few units apart, a station within some 20 cm whose steps are nearly the same may be found late, or taken for the same one.
 - What `info` prints is an estimate. It may be far from the real scanner if the points are only about a unit apart or closer, if they only cover a small flat patch, or if over a fifth of the beams are missed.
-- `-o` replaces an existing file. An output that's the input is refused, whether the command line names them or the shell opens them. Two cases can't be stopped: `cat a | sweep pack -o a` makes `a` its own archive, and in `sweep pack a > a` the shell has emptied `a` before the program fails.
+- `-o` replaces an existing file, apart from rule 10. An output that's the input is refused, whether the command line names them or the shell opens them. Two cases can't be stopped: `cat a | sweep pack -o a` makes `a` its own archive, and in `sweep pack a > a` the shell has emptied `a` before the program fails.
 - `unpack --first` and `info` look at the file that `-o` names once, before they open their input. If it's the input too, that's what they say. If it's a regular file that they can't read, it may be an archive, so they exit with 2 and leave it.
 - A run that's killed, even by Ctrl-C, leaves a hidden `.NAME.*.saving~` file beside its output. The next run that writes that output removes it.
 - On standard output, `unpack` prints the frames before a damaged one, or their first N lines with `--first N`, and then fails.
