@@ -25,15 +25,17 @@ If the lines have further numbers, it also prints a line such as `1,335,020 furt
 from 0 to 1,000,000,000,000. Every line counts, and only a line feed ends one. The rest of the
 archive is checked without being decoded, so a damaged one is still refused.
 
-With no file or no `-o`, a command uses standard input or output. It exits with 1 for a damaged
-archive, and with 2 for a wrong command line or a file that it can't read or write. It also exits
-with 2, and writes nothing, if the output is the input, or if `unpack --first` or `info` is given an
-`-o` that names an archive: any regular file that begins with `SWP1`.
+With no file or no `-o`, a command uses standard input or output. `-o` replaces an existing file. A
+command exits with 1 for a damaged archive, and with 2 for a file that it can't read or write. It
+also exits with 2, and writes nothing, if the command line is wrong, if the output is the input, or
+if `unpack --first` or `info` is given an `-o` that names an archive: any regular file that begins
+with `SWP1`.
 
 ## What it takes
 Any file comes back byte for byte. It shrinks well if each line has x, y and z, parted by spaces,
 tabs, commas or semicolons, in the order that they were measured. If N fields come before x, such as
-a point's number or name, say so with `pack --skip N`, from 0 to 9. The scanner may lean any way,
+a point's number or name, say so with `pack --skip N`, from 0 to 9. The archive remembers N, so only
+`pack` takes that option. The scanner may lean any way,
 sweep in elevation or in azimuth, go back and forth, miss a fifth of its beams, and move to a new
 station partway through the file. With up to 40% missed, it's usually still found. A missed beam may
 be left out, or written as one fixed point such as `0 0 0`.
@@ -68,7 +70,8 @@ An error in the angles is information that has to be stored. On a simulated scan
 | is a profiler that moves 2 cm between sweeps | 14.4 | 6 |
 
 ## Limits
-- A scan has to be text, from a standing scanner. Quoted CSV and UTF-16 are kept as text.
+- A scan has to be text, from a standing scanner. Binary formats such as LAS, quoted CSV and UTF-16
+  come back exactly, but their points aren't read.
 - Decimal commas, lone carriage returns and floats that are printed in full needn't shrink well.
 - These shrink less: a head that keeps turning during a sweep, stations of a few thousand points,
   padded columns without their trailing zeros, and a z with fewer places than x and y.
