@@ -110,6 +110,50 @@ test "info describes the scanner that was recovered" with scenarios {
   })
 }
 
+test "an empty file comes back, and info describes it anywhere but over its archive"
+    with scenarios {
+  with_tool(() => {
+    expect run_command("pack -o empty.swp", input: "") == CommandResult {}
+    expect run_command("info empty.swp") == CommandResult {
+      stdout: "0 points on beams, 0 stored plainly, 0 other lines\n0 bytes packed into 16\n",
+    }
+
+    expect run_command("info empty.swp -o ./empty.swp")
+      == CommandResult { exit_code: 2, stderr: "sweep: the output would replace the input\n" }
+    expect run_command("unpack empty.swp") == CommandResult {}
+  })
+}
+
+const knocked = "5\n"
+  + "2042.185 5310.895 411.000 -1204 118 109 97\n"
+  + "2042.198 5310.895 411.002 -1187 120\n"
+  + "# the tripod was knocked\n"
+  + "2042.213 5310.895 411.001 bolt 007 64\n"
+  + "2042.227 5310.895 411.000\n"
+  + "2042.241 5310.896\n"
+
+test "info counts the points, other lines and numbers of a file with no scanner" with scenarios {
+  with_tool(() => {
+    write_file("scan.pts", knocked)
+    expect run_command("pack scan.pts --out scan.swp") == CommandResult {}
+    expect run_command("info scan.swp") == CommandResult {
+      stdout: "0 points on beams, 4 stored plainly, 3 other lines\n"
+        + "7 further numbers, at most 4 on a line\n"
+        + "188 bytes packed into 177, or 354.00 bits a point\n",
+    }
+  })
+}
+
+test "neither a scan nor a bare signature is taken for a whole archive" with scenarios {
+  with_tool(() => {
+    write_file("scan.pts", knocked)
+    expect run_command("unpack scan.pts")
+      == CommandResult { exit_code: 1, stderr: "sweep: this isn't a sweep archive\n" }
+    expect run_command("unpack --first 0", input: "SWP1")
+      == CommandResult { exit_code: 1, stderr: "sweep: the archive is cut short\n" }
+  })
+}
+
 const with_colours = "8\r\n"
   + "10.001 20.002 3.003 -1204 118 109 97\r\n"
   + "10.004 20.012 3.041 -1187 120 110 99\r\n"
