@@ -1,14 +1,19 @@
 // Helpers for tests that pack or unpack a whole archive in memory.
 
+import ./batches
 import ./fields
 import ./frames
 import ./pack
 import ./unpack
 
-pub fn pack_all(text: [u8], batch_size: Size = pack.batch_size, skip: fields.Skip = 0) -> List<u8> {
+pub fn pack_all(
+  text: [u8],
+  batch_size: Size = batches.batch_size,
+  skip: fields.Skip = 0,
+) -> List<u8> {
   var packer = pack.Packer.new(skip), archive = List<u8>(), at = 0
   while at < text.size {
-    end = at + pack.batch_end(text[at..], batch_size)
+    end = at + batches.batch_end(text[at..], batch_size)
     archive.extend(packer.pack(text[at..end]))
     at = end
   }
@@ -29,7 +34,7 @@ pub fn unpack_all(archive: [u8]) -> List<u8> {
 // Returns the archive's size.
 pub fn expect_round_trip(
   text: [u8],
-  batch_size: Size = pack.batch_size,
+  batch_size: Size = batches.batch_size,
   skip: fields.Skip = 0,
 ) -> Size {
   archive = pack_all(text, batch_size, skip)

@@ -2,12 +2,14 @@
 
 import cli
 import io
+import ./batches
 import ./fields { Skip }
 import ./frames { Damage }
 import ./head { Head, LineCount }
 import ./pack
 import ./records { Record }
 import ./rows { Row }
+import ./self_check
 import ./summary
 import ./unpack
 
@@ -52,11 +54,11 @@ table Refusal      | message: LogLine {
 
 fn pack_stream(edit reader: io.Reader, skip: Skip, write: fn([u8]) fails io.Error) {
   // No input can crash it. It only stops if its own check of the archive fails.
-  claim never panics except [pack.refuse_own_archive]
+  claim never panics except [self_check.refuse_own_archive]
 
   var packer = pack.Packer.new(skip)
-  while reader.fill(pack.batch_size) > 0 {
-    end = pack.batch_end(reader.buffered())
+  while reader.fill(batches.batch_size) > 0 {
+    end = batches.batch_end(reader.buffered())
     write(packer.pack(reader.buffered()[..end]))
     reader.skip(end)
   }

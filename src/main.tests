@@ -2,6 +2,7 @@
 import server/scenarios { CommandResult, check_all_or_nothing, run_command }
 import server/scenarios { read_file, read_file_bytes, write_file }
 import ./archives { pack_all }
+import ./batches
 import ./tunnel { Rig, text_of }
 
 const scan = "X Y Z\n1.000 2.000 3.000\n1.010 -0.000 3.500\n"
@@ -265,7 +266,7 @@ const mixed_lines: List<Text> = [
 
 test "--first counts every kind of line, in whichever frames they lie" with scenarios {
   with_tool(() => {
-    archive = pack_all(mixed_lines.join(""), each(pack.batch_size, 40, 3))
+    archive = pack_all(mixed_lines.join(""), each(batches.batch_size, 40, 3))
     for line_count in [0, 1, 2, 3, 4, 5, 6, 7, 1_000_000_000_000] {
       expect_first(archive, line_count, mixed_lines.first_items(line_count).join(""))
     }

@@ -1,6 +1,7 @@
 // Turns text into an archive, a batch of lines at a time.
 
 import crc
+import ./batches
 import ./fields { FieldSet, Skip }
 import ./frames { Frame }
 import ./lines { Figure, Places, Point }
@@ -11,96 +12,12 @@ import ./records { RecordCoder, Scaling, Storage }
 import ./rows { Cell, Lead, Row, Splitter, max_columns }
 import ./scales
 import ./scanner { Beam }
+import ./self_check
 import ./unpack { Unpacker }
-
-// How much text is studied at once. It's some 700,000 points, or dozens of the finest sweeps.
-pub const batch_size = 1 << 24
 
 // A frame ends with the line that takes it past this. One line has under 48,000 learned decisions,
 // at no more than 16 bits each, so the frame stays below `frames.max_payload_size`.
 const full_payload_size = 1 << 15
-
-// Returns how much of `text` makes a batch: all of it if it's short, or else its whole lines.
-pub fn batch_end(text: [u8], limit: Size = batch_size) -> Size {
-  claim result <= min(text.size, limit) and (result > 0 or min(text.size, limit) == 0)
-
-  if text.size < limit { return text.size }
-  text[..limit].find_last('\n').map(newline => newline + 1) else limit
-}
-
-data Line {
-  end: u32,
-  pattern_start: u32,
-  pattern_end: u32,
-  cells_start: u32,
-  cell_count: u8,
-  lead: Lead,
-  has_point: Bool,
-}
-
-// A batch's lines, taken apart. A pattern is kept once for each run of lines that has it.
-data Batch {
-  lines: List<Line> = [],
-  points: List<Point> = [],
-  patterns: List<u8> = [],
-  cells: List<Cell> = [],
-}
-
-spec fn Batch.is_within(self, text_size: Int) -> Bool {
-  @lines.count(line => line.has_point) == @points.size
-    and (every line in @lines {
-      line.end <= text_size
-        and line.pattern_start <= line.pattern_end <= @patterns.size
-        and line.pattern_end - line.pattern_start <= lines.max_line_size
-        and Int(line.cells_start) + line.cell_count <= @cells.size
-        and line.cell_count <= max_columns
-    })
-    and every at in 1..@lines.size { @lines[at - 1].end <= @lines[at].end }
-}
-
-fn split_lines(text: [u8], places: Places, skip: Skip, as_text: FieldSet) -> Batch {
-  require text.size <= batch_size
-  claim result.is_within(text.size)
-
-  var batch = Batch {}, splitter = Splitter.new(places, skip, as_text)
-  var pattern = List<u8>(), row = Row {}, pattern_start = 0, start = 0
-
-  // Lists that grow side by side leave holes in the heap.
-  line_count = text.count(byte => byte == '\n') + 1
-  batch.lines.reserve(line_count)
-  batch.points.reserve(line_count)
-  while start < text.size {
-    invariant batch.is_within(start) and pattern_start <= batch.patterns.size <= start <= text.size
-    invariant batch.cells.size <= max_columns * start
-
-    end = lines.line_end(text, start)
-    found = splitter.split(text[start..end], edit pattern, edit row)
-    if found is some(point) { batch.points.push(point) }
-    if pattern != batch.patterns[pattern_start..] {
-      pattern_start = batch.patterns.size
-      batch.patterns.extend(pattern)
-    }
-
-    batch.lines.push(Line {
-      end: u32(end),
-      pattern_start: u32(pattern_start),
-      pattern_end: u32(batch.patterns.size),
-      cells_start: u32(batch.cells.size),
-      cell_count: u8(row.cells.size),
-      lead: row.lead,
-      has_point: found is not none,
-    })
-
-    batch.cells.extend(row.cells)
-    start = end
-  }
-
-  batch
-}
-
-inline fn Batch.cells_of(self, line: Line) -> [Cell] {
-  @cells[line.cells_start..Int(line.cells_start) + line.cell_count]
-}
 
 pub type Packer {
   skip: Skip,
@@ -117,39 +34,18 @@ pub fn Packer.new(skip: Skip = 0) -> Packer { Packer { skip } }
 
 // Returns the next part of the archive, which holds all of `text`.
 pub fn Packer.pack(edit self, text: [u8]) -> List<u8> {
-  require 0 < text.size <= batch_size
-  claim last unpacks_to(_, checked, original) returned true
+  require 0 < text.size <= batches.batch_size
+  claim last self_check.unpacks_to(_, checked, original) returned true
     and checked == result
     and original == text
 
-  // People delete a scan once it's packed, so a bug has to show up now and not when it's unpacked.
   output = @encode(text)
-  if not unpacks_to(edit @checker, output, text) { refuse_own_archive() }
+  if not self_check.unpacks_to(edit @checker, output, text) { self_check.refuse_own_archive() }
   output
 }
 
-pub fn refuse_own_archive() -> never { panic("a batch wouldn't unpack to its own text") }
-
-fn unpacks_to(edit checker: Unpacker, archive: [u8], text: [u8]) -> Bool {
-  var at = 0, matched = 0, is_same = true
-  while at < archive.size {
-    at += checker.read_frame(
-      archive[at..],
-      piece => {
-        is_same = is_same and text[matched..].starts_with(piece)
-        if is_same { matched += piece.size }
-      },
-      (_, _) => {},
-    ) catch _ {
-      return false
-    }
-  }
-
-  is_same and matched == text.size
-}
-
 fn Packer.encode(edit self, text: [u8]) -> List<u8> {
-  require text.size <= batch_size
+  require text.size <= batches.batch_size
 
   places = lines.usual_places(text, @skip)
   var encoder = Encoder.new()
@@ -160,7 +56,7 @@ fn Packer.encode(edit self, text: [u8]) -> List<u8> {
 
 // Returns the fields that take less as text, going by how a copy of the packer does on a sample.
 fn Packer.text_fields(edit self, edit encoder: Encoder, text: [u8], places: Places) -> FieldSet {
-  require text.size <= batch_size
+  require text.size <= batches.batch_size
 
   // A copy's searches would be paid for with credits that the packer then still had.
   claim before Packer.encode_lines(copied, _, _, _, _) { not copied.planner.may_search }
@@ -171,7 +67,7 @@ fn Packer.text_fields(edit self, edit encoder: Encoder, text: [u8], places: Plac
 
   // Numbers are predicted from the last sweep, so they need a scanner to be judged fairly.
   if not @planner.has_scanner() {
-    points = split_lines(text, places, @skip, candidates).points
+    points = batches.split_lines(text, places, @skip, candidates).points
     if not points.is_empty() { _ = @plan_stretch(edit encoder, points) }
   }
 
@@ -196,9 +92,9 @@ fn Packer.encode_lines(
   places: Places,
   as_text: FieldSet,
 ) -> List<u8> {
-  require text.size <= batch_size
+  require text.size <= batches.batch_size
 
-  batch = split_lines(text, places, @skip, as_text)
+  batch = batches.split_lines(text, places, @skip, as_text)
   var output = List<u8>(), frame_start = 0, next_point = 0
   var plan = Plan {}, plan_start = 0, row = Row {}
   for at, line in batch.lines {
@@ -249,8 +145,8 @@ fn Packer.encode_lines(
 fn put_scales(
   edit coder: RecordCoder,
   edit encoder: Encoder,
-  batch: Batch,
-  ahead: [Line],
+  batch: batches.Batch,
+  ahead: [batches.Line],
   beams: [Beam?],
 ) {
   claim coder.scanner() == (old coder).scanner() and coder.has_rows == old coder.has_rows
@@ -271,7 +167,12 @@ fn put_scales(
 }
 
 // Returns the numbers in each column, from the stretch's points that are stored in this way.
-fn numbers_of(batch: Batch, ahead: [Line], beams: [Beam?], storage: Storage) -> List<List<Figure>> {
+fn numbers_of(
+  batch: batches.Batch,
+  ahead: [batches.Line],
+  beams: [Beam?],
+  storage: Storage,
+) -> List<List<Figure>> {
   claim result.size == max_columns
 
   var columns: List<List<Figure>> = List.filled(max_columns, []), next_point = 0
@@ -304,6 +205,6 @@ fn Packer.end_frame(edit self, take encoder: Encoder, text: [u8], edit output: L
   @records.put_end_of_frame(edit encoder)
   @text_checksum = crc.crc32(@text_checksum, text)
   payload = encoder.finish()
-  if payload.size > frames.max_payload_size { refuse_own_archive() }
+  if payload.size > frames.max_payload_size { self_check.refuse_own_archive() }
   @frames.write(Frame { payload, text_checksum: @text_checksum }, edit output)
 }

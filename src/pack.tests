@@ -1,6 +1,8 @@
 import random
 import ./archives { expect_round_trip }
+import ./batches
 import ./scanner
+import ./self_check
 import ./tunnel { Rig, text_of }
 
 type SmallBatch = Int where 1 <= it <= 200
@@ -26,12 +28,6 @@ test "noise with no newlines comes back, across several frames" {
   var rng = random.new(1)
   noise = rng.bytes(3 * full_payload_size).filter(byte => byte != '\n')
   _ = expect_round_trip(noise)
-}
-
-test "a batch ends with a whole line if it can" {
-  expect batch_end("ab\ncd\nef", 7) == 6
-  expect batch_end("ab\ncd", 7) == 5
-  expect batch_end("abcdefgh", 7) == 7
 }
 
 test "a scan comes back, and takes under six bits a point" {
@@ -64,7 +60,7 @@ test "the packer's own check notices a wrong, missing or extra point" {
     ("1 2 3\n4 5 6\n7 8 9\n", false),
   )
   var checker = Unpacker.new()
-  expect unpacks_to(edit checker, archive, text) == is_right
+  expect self_check.unpacks_to(edit checker, archive, text) == is_right
 }
 
 // That a frame fits its limit isn't proved. This is the reckoning above `full_payload_size`.
@@ -143,7 +139,7 @@ test "any points come back with any further numbers and any skip" (
     text.push('\n')
   }
 
-  _ = expect_round_trip(text, each(limit, batch_size), skip)
+  _ = expect_round_trip(text, each(limit, batches.batch_size), skip)
 }
 
 test "a point number before x costs almost nothing" {
