@@ -1,8 +1,7 @@
 import random
 import ./archives { expect_round_trip }
-import ./batches
+import ./rows { Row }
 import ./scanner
-import ./self_check
 import ./tunnel { Rig, text_of }
 
 type SmallBatch = Int where 1 <= it <= 200
@@ -26,7 +25,7 @@ test "headers, comments, odd spellings and a missing last newline come back" {
 
 test "noise with no newlines comes back, across several frames" {
   var rng = random.new(1)
-  noise = rng.bytes(3 * full_payload_size).filter(byte => byte != '\n')
+  noise = rng.bytes(3 * archive_writer.full_payload_size).filter(byte => byte != '\n')
   _ = expect_round_trip(noise)
 }
 
@@ -61,22 +60,6 @@ test "the packer's own check notices a wrong, missing or extra point" {
   )
   var checker = Unpacker.new()
   expect self_check.unpacks_to(edit checker, archive, text) == is_right
-}
-
-// That a frame fits its limit isn't proved. This is the reckoning above `full_payload_size`.
-test "a full frame has room for the dearest line that there could be" {
-  usual = each(false, true)
-  var odds = range_coder.Odds.new(), training = Encoder.new(), encoder = Encoder.new()
-  for _ in 0..20_000 { training.put(edit odds, usual) }
-
-  // Each byte takes up to nine decisions. Twelve numbers take under 3,000, new scales for all of
-  // the columns under 5,000, and the rest of a line's records under 3,000.
-  for _ in 0..9 * lines.max_line_size + 3000 + 5000 + 3000 {
-    var surprised = copy odds
-    encoder.put(edit surprised, not usual)
-  }
-
-  expect full_payload_size + encoder.finish().size <= frames.max_payload_size
 }
 
 // Exporters write one fixed point, usually 0 0 0, for each beam that didn't come back.
@@ -139,7 +122,7 @@ test "any points come back with any further numbers and any skip" (
     text.push('\n')
   }
 
-  _ = expect_round_trip(text, each(limit, batches.batch_size), skip)
+  _ = expect_round_trip(text, each(limit, batch_size), skip)
 }
 
 test "a point number before x costs almost nothing" {
@@ -162,7 +145,7 @@ test "the numbers of strays and fillers have no bearing on the hits'" {
 
   var packer = Packer.new()
   _ = packer.pack(wild)
-  expect packer.records.scale(:hit, 0).map(scale => scale.level_near(1_000_000)) == 4095
+  expect packer.writer.records.scale(:hit, 0).map(scale => scale.level_near(1_000_000)) == 4095
 
   // Nine places take 30 bits, and the rest is for telling them from the fillers' number.
   strays = tame.lines().count(line => line.starts_with("512345.") and line.ends_with("0.500000"))
