@@ -12,14 +12,27 @@ import ./sampling { spread }
 // A sample has a few sweeps' worth of lines, and is a 32nd of a batch.
 const run_count = 16
 const run_size = 1 << 15
+pub type SampleLines = List<u8> where it.size <= run_count * run_size
 
 // A field that changes its kind fewer times than this in a sample has little to gain.
 const fewest_changes = 32
 
+// The fields that are worth trying both ways, and the lines to try them on.
+pub data Candidates { fields: FieldSet, sample: SampleLines }
+
+// Returns none if the batch has no mixed field.
+pub fn candidates_in(text: [u8], places: Places, skip: Skip) -> Candidates? {
+  sample = sample_of(text)
+  mixed = fields_in(sample, places, skip)
+  if mixed == 0 { none } else { Candidates { fields: mixed, sample } }
+}
+
 // Returns some runs of whole lines, from all through the text.
-pub fn sample_of(text: [u8]) -> List<u8> {
-  var sample = List<u8>()
-  for nth in spread(text.size.ceil_div(run_size), run_count) {
+fn sample_of(text: [u8]) -> SampleLines {
+  var sample: SampleLines = []
+  for done, nth in spread(text.size.ceil_div(run_size), run_count) {
+    invariant sample.size <= done * run_size
+
     run = text[nth * run_size..].first_items(run_size)
     start = run.find('\n') else continue
     end = run.find_last('\n') else continue
@@ -30,7 +43,7 @@ pub fn sample_of(text: [u8]) -> List<u8> {
 }
 
 // Returns the fields that often change between a number and text, from one point to the next.
-pub fn fields_in(sample: [u8], places: Places, skip: Skip) -> FieldSet {
+fn fields_in(sample: [u8], places: Places, skip: Skip) -> FieldSet {
   var splitter = Splitter.new(places, skip), pattern = List<u8>(), row = Row {}
   var was_number: [Bool?; fields.set_size] = [none; fields.set_size]
   var changes = [0; fields.set_size], start = 0

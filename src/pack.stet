@@ -4,7 +4,7 @@ import ./archive_writer { ArchiveWriter }
 import ./batches { Batch, batch_size }
 import ./fields { FieldSet, Skip }
 import ./lines { Places, Point }
-import ./mixed
+import ./mixed { Candidates }
 import ./planner { Planner, are_near }
 import ./scalings
 import ./scanner { Beam }
@@ -42,32 +42,35 @@ fn Packer.encode(edit self, text: [u8]) -> List<u8> {
 
   places = lines.usual_places(text, @skip)
   @writer.put_places(places)
-  as_text = @text_fields(text, places)
+  var as_text: FieldSet = 0
+  if mixed.candidates_in(text, places, @skip) is some(candidates) {
+    // Numbers are predicted from the last sweep, so they need a scanner to be judged fairly.
+    if not @planner.has_scanner() {
+      @search_ahead(Batch.new(text, places, @skip, candidates.fields).points)
+    }
+
+    as_text = @text_fields(candidates, places)
+  }
+
   @encode_batch(Batch.new(text, places, @skip, as_text))
 }
 
-// Returns the fields that take less as text, going by how a copy of the packer does on a sample.
-fn Packer.text_fields(edit self, text: [u8], places: Places) -> FieldSet {
-  require text.size <= batch_size
+// Plans a batch's first stretch just for its scanner, which is written if one is found. The stretch
+// is planned again when its turn comes.
+fn Packer.search_ahead(edit self, points: [Point]) {
+  if not points.is_empty() { _ = @plan_stretch(points) }
+}
 
+// Returns the fields that take less as text, going by how a copy of the packer does on the sample.
+fn Packer.text_fields(self, candidates: Candidates, places: Places) -> FieldSet {
   // A copy's searches would be paid for with credits that the packer then still had.
   claim before Packer.encode_batch(copied, _) { not copied.planner.may_search }
 
-  sample = mixed.sample_of(text)
-  candidates = mixed.fields_in(sample, places, @skip)
-  if candidates == 0 { return 0 }
-
-  // Numbers are predicted from the last sweep, so they need a scanner to be judged fairly.
-  if not @planner.has_scanner() {
-    points = Batch.new(text, places, @skip, candidates).points
-    if not points.is_empty() { _ = @plan_stretch(points) }
-  }
-
-  mixed.best_as_text(candidates, as_text => {
+  mixed.best_as_text(candidates.fields, as_text => {
     var trial = copy self
     trial.planner.stop_searching()
     trial.writer.drop_open_frame()
-    trial.encode_batch(Batch.new(sample, places, @skip, as_text)).size
+    trial.encode_batch(Batch.new(candidates.sample, places, @skip, as_text)).size
   })
 }
 
