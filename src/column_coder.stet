@@ -7,8 +7,8 @@
 part proofs/column_coder
 
 import ./change_coder { ChangeCoder, Part }
+import ./figures { Digits, Figure, ShownPlaces }
 import ./frames { Damage }
-import ./lines { Digits, Figure, FigurePlaces }
 import ./number_coder { NumberCoder }
 import ./range_coder { Coded, Decoder, Encoder, Odds }
 import ./rows { Cell, Field, Span }
@@ -168,8 +168,8 @@ inline fn field_of(parts: [Part; part_count]) -> Field? {
   figure = Figure {
     is_negative: sign == 1,
     digits: try Digits.of(digits),
-    needed: try FigurePlaces.of(needed),
-    shown: try FigurePlaces.of(shown),
+    needed: try ShownPlaces.of(needed),
+    shown: try ShownPlaces.of(shown),
   }
 
   Field { gap: try Span.of(gap), padding: try Span.of(padding), figure }

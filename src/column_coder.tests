@@ -25,7 +25,7 @@ test "a number costs little more than its noise, however it's written" {
     fixed = (10.0 + 0.04 * rng.normal()).to_fixed(2)
     text = if spelling == "dropped" { copy fixed.without_trailing_zeros() } else { fixed }
     padding = if spelling == "padded" { 8 - text.size } else { 1 }
-    figure = lines.read_figure(text) else panic("{text} is a number")
+    figure = figures.read_figure(text) else panic("{text} is a number")
     place = Place { index: at % 256, next: (at + 1) % 256 }
     (Clue.beam(place), some(Field { gap: 0, padding: u16(padding), figure }))
   })

@@ -8,8 +8,9 @@ import crc
 import random { Rng }
 import ./angles { Turn, times }
 import ./archives { unpack_all }
+import ./figures { Figure }
 import ./frames { Frame }
-import ./lines { Figure, Places, Point }
+import ./lines { Places, Point }
 import ./range_coder { Encoder }
 import ./records { RecordCoder, Scaling, Storage }
 import ./rows { Cell, Field, Lead, Row, max_columns }
@@ -141,7 +142,7 @@ test "every kind of record is written and read as the first release did" {
 
 fn any_scale(edit rng: Rng) -> Scale {
   Scale {
-    places: rng.below(7),
+    places: u8(rng.below(7)),
     step: whole_step + if rng.below(2) == 0 { 0 } else { rng.below(1 << rng.below(40)) },
     has_codes: rng.below(5) == 0,
   }
@@ -160,13 +161,13 @@ fn any_cell(edit rng: Rng, column: Int, scale: Scale, beam: Beam, count: Int) ->
   }
 
   units = scale.units_at(level)
-  var digits = units.abs(), needed = u8(scale.places) + u8(rng.below(50) == 0)
+  var digits = units.abs(), needed = scale.places + u8(rng.below(50) == 0)
   while needed > 0 and digits % 10 == 0 {
     digits /= 10
     needed -= 1
   }
 
-  shown = if column % 2 == 0 { needed } else { max(needed, u8(scale.places)) }
+  shown = if column % 2 == 0 { needed } else { max(needed, scale.places) }
   figure = Figure { is_negative: units < 0, digits, needed, shown }
   var text = List<u8>()
   figure.print(edit text)

@@ -5,6 +5,7 @@
 // choice only costs bytes.
 
 import ./fields { FieldSet, Skip, field_end, separators, without_line_end }
+import ./figures
 import ./lines { Places }
 import ./rows { Row, Splitter }
 import ./sampling { spread }
@@ -59,7 +60,7 @@ fn fields_in(sample: [u8], places: Places, skip: Skip) -> FieldSet {
       if at == body.size { break }
 
       field = body[at..field_end(body, at)]
-      is_number = lines.read_figure(field) is not none
+      is_number = figures.read_figure(field) is not none
       if was_number[nth] == not is_number { changes[nth] += 1 }
       was_number[nth] = is_number
       at = body.skip(at + field.size, separators)

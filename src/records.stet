@@ -6,9 +6,10 @@
 part proofs/records
 
 import ./change_coder { ChangeCoder, Part }
+import ./figures { ShownPlaces }
 import ./frames { Damage }
 import ./hit_coder { HitCoder }
-import ./lines { Coordinate, Places, Point, ShownPlaces, max_line_size }
+import ./lines { Coordinate, Places, Point, max_line_size }
 import ./number_coder { NumberCoder }
 import ./pattern_coder { PatternCoder }
 import ./range_coder { Coded, Decoder, Encoder, Odds }

@@ -1,4 +1,4 @@
-import ./lines { Figure }
+import ./figures { Digits, Figure }
 import ./rows { Field }
 
 // Returns the size in bytes.
@@ -19,7 +19,7 @@ fn expect_round_trip(written: [(Place?, Row)]) -> Size {
   coded.size
 }
 
-fn whole_number(digits: lines.Digits) -> Cell {
+fn whole_number(digits: Digits) -> Cell {
   Field { gap: 0, padding: 1, figure: Figure { is_negative: false, digits, needed: 0, shown: 0 } }
 }
 

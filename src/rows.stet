@@ -6,7 +6,8 @@
 part proofs/rows
 
 import ./fields { FieldSet, Skip, field_end, lead_end, max_skip, separators, without_line_end }
-import ./lines { Figure, Places, Point, max_line_size }
+import ./figures { Figure }
+import ./lines { Places, Point, max_line_size }
 
 const max_numbers = 12
 
@@ -131,7 +132,7 @@ fn take_numbers(
 
     start = body.skip(at, separators)
     end = field_end(body, start)
-    if texts & 1 == 0 and lines.read_figure(text[start..end]) is some(figure) {
+    if texts & 1 == 0 and figures.read_figure(text[start..end]) is some(figure) {
       padded = padding_start(text, at, start)
       field = Field { gap: u16(padded - done), padding: u16(start - padded), figure }
       proof adds_a_number(

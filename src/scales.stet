@@ -1,6 +1,7 @@
 // Chooses the scale for a column, from a sample of its numbers. A poor choice only costs bytes.
 
-import ./lines { Coordinate, Figure }
+import ./figures { Figure, ShownPlaces, max_shown_places }
+import ./lines { Coordinate }
 import ./sampling { spread }
 import ./styles { Precision, Scale, Step, code_count, digit_count, last_place, whole_step }
 
@@ -66,13 +67,13 @@ fn with_precision(sample: Sample) -> Scale? {
   // As with places, a few wild numbers have no say.
   counts = sample.map(digit_count).sorted()
   precision = try Precision.of(counts[19 * counts.size / 20])
-  figures = sample.filter(figure => figure.digits > 0 and digit_count(figure) <= precision)
-  last_places = figures.map(figure => last_place(figure, precision)).sorted()
-  if figures.all(figure => figure.needed <= last_places[0]) { return none }
+  usual = sample.filter(figure => figure.digits > 0 and digit_count(figure) <= precision)
+  last_places = usual.map(figure => last_place(figure, precision)).sorted()
+  if usual.all(figure => figure.needed <= last_places[0]) { return none }
 
   // At the places of the largest numbers, it's a column like any other.
   coarsest = last_places[last_places.size / 20]
-  var values: List<Coordinate> = figures.filter_map(figure => {
+  var values: List<Coordinate> = usual.filter_map(figure => {
     size = try Coordinate.of(try size_at(figure, coarsest).round().to_int())
     Coordinate(if figure.is_negative { -size } else { size })
   })
@@ -83,15 +84,15 @@ fn with_precision(sample: Sample) -> Scale? {
 
   // The lowest level needs the most places.
   more = max(precision - 1 - (try rough.log10().floor().to_int(0, 20)), 0)
-  places = try lines.ShownPlaces.of(coarsest + more)
-  step = try agreed_step(figures, places, precision, rough * 10.0.powi(more))
+  places = try ShownPlaces.of(coarsest + more)
+  step = try agreed_step(usual, places, precision, rough * 10.0.powi(more))
   Scale { places, step: try Step.of(try (step * F64(whole_step)).round().to_int()), precision }
 }
 
 // Each number allows a narrow range of steps. This returns one that's in the most of them.
-fn agreed_step(figures: [Figure], places: Int, precision: Precision, rough: F64) -> F64? {
+fn agreed_step(numbers: [Figure], places: Int, precision: Precision, rough: F64) -> F64? {
   var lows = List<F64>(), highs = List<F64>()
-  for figure in figures {
+  for figure in numbers {
     size = size_at(figure, places)
     slack = 0.5 * 10.0.powi(places - last_place(figure, precision))
     level = max((size / rough).round(), 1.0)
@@ -166,12 +167,12 @@ fn gaps_like(gaps: [F64], gap: F64) -> [F64] {
 
 // Returns the fewest places that suit 95% of the sample. Each further place is paid for by all of
 // the numbers, and one that's missing only by those that need it.
-fn usual_places(sample: Sample) -> lines.ShownPlaces {
-  for places in 0..25 {
-    if 20 * sample.count(figure => figure.needed > places) <= sample.size { return places }
+fn usual_places(sample: Sample) -> ShownPlaces {
+  for places in 0..max_shown_places {
+    if 20 * sample.count(figure => figure.needed > places) <= sample.size { return u8(places) }
   }
 
-  25
+  max_shown_places
 }
 
 // Roughly the bits that the sample would take.

@@ -1,7 +1,7 @@
 import random
 
 fn sample_of(text_of: fn(Int) -> Text) -> List<Figure> {
-  List.filled_by(sample_size, at => lines.read_figure(text_of(at)) else panic("it's a number"))
+  List.filled_by(sample_size, at => figures.read_figure(text_of(at)) else panic("it's a number"))
 }
 
 fn hundredths() -> List<Figure> {

@@ -3,7 +3,7 @@
 // The hits' numbers are sampled apart from the others, so that no stray has a say in their scales.
 
 import ./batches { Stretch }
-import ./lines { Figure }
+import ./figures { Figure }
 import ./records { RecordCoder, Scaling, Storage }
 import ./rows { max_columns }
 import ./scales

@@ -2,7 +2,8 @@
 //
 // The way back is only a guess, which the coder corrects. So a style that's wrong only costs bytes.
 
-import ./lines { Coordinate, Digits, Figure, FigurePlaces, ShownPlaces, max_coordinate }
+import ./figures { Digits, Figure, ShownPlaces }
+import ./lines { Coordinate, max_coordinate }
 import ./rows { Field, Span }
 
 pub type Level = Coordinate
@@ -38,11 +39,7 @@ pub data Scale {
 pub const code_count = 16
 
 // Returns none if the figure has too many places for the scale, or too many digits.
-pub fn Scale.units_of(self, figure: Figure) -> Coordinate? {
-  if figure.needed > @places { return none }
-  units = try lines.with_zeros(figure.digits, @places - figure.needed)
-  if figure.is_negative { -units } else { units }
-}
+pub fn Scale.units_of(self, figure: Figure) -> Coordinate? { figure.in_units(@places) }
 
 // Returns the nearest level.
 pub fn Scale.level_near(self, units: Coordinate) -> Level {
@@ -88,7 +85,7 @@ fn rounded(exact: i128, digits: Precision) -> i128 {
 // How a column's last number was written.
 pub type Style {
   pub readonly scale: Scale = Scale {},
-  fewest_shown: FigurePlaces = 0,
+  fewest_shown: ShownPlaces = 0,
   gap: Span = 0,
   padding: Span = 0,
 
@@ -116,7 +113,7 @@ pub fn Style.field_at(self, level: Level) -> Field {
     @scale.units_at(level)
   }
 
-  var digits: Digits = units.abs(), needed = u8(@scale.places)
+  var digits: Digits = units.abs(), needed = @scale.places
   while needed > 0 and digits % 10 == 0 {
     digits /= 10
     needed -= 1
@@ -129,7 +126,7 @@ pub fn Style.field_at(self, level: Level) -> Field {
 }
 
 // Zeros that are kept only go as far as the last significant digit.
-inline fn Style.places_shown(self, figure: Figure) -> FigurePlaces {
+inline fn Style.places_shown(self, figure: Figure) -> ShownPlaces {
   precision = @scale.precision else return max(figure.needed, @fewest_shown)
   u8(max(Int(figure.needed), min(Int(@fewest_shown), last_place(figure, precision))))
 }

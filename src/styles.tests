@@ -1,4 +1,4 @@
-pub fn figure_of(text: Str) -> Figure { lines.read_figure(text) else panic("{text} is a number") }
+pub fn figure_of(text: Str) -> Figure { figures.read_figure(text) else panic("{text} is a number") }
 
 // Returns the fields that weren't written as expected. They're parted by commas.
 fn surprises(scale: Scale, column: Str) -> Text {
@@ -56,5 +56,5 @@ test "it learns codes, and gives them the lowest levels" {
 test "a figure's size is that of its text" (figure: Figure) {
   var text = List<u8>()
   figure.print(edit text)
-  if lines.read_figure(text) is some(read) { expect size_of(read) == text.size }
+  if figures.read_figure(text) is some(read) { expect size_of(read) == text.size }
 }

@@ -1,4 +1,5 @@
 import ./archives { pack_all, unpack_all }
+import ./figures
 import ./frames { Frame }
 import ./range_coder { Encoder }
 
@@ -32,7 +33,7 @@ test "a payload has to end where its records do" {
 
 test "a number is put back into its line, unless its place is past the end" {
   var coder = RecordCoder.new(), encoder = Encoder.new()
-  figure = lines.Figure { is_negative: true, digits: 25, needed: 2, shown: 3 }
+  figure = figures.Figure { is_negative: true, digits: 25, needed: 2, shown: 3 }
   gap = each(u16(1), 3)
   coder.put_rows(edit encoder)
   coder.put_plain(edit encoder, [1, 2, 3], "a,a,a,\n", rows.Row {
