@@ -11,6 +11,9 @@ pub const set_size = 32
 
 pub const separators = ascii_set(" \t,;")
 
+// Whether the field at this position is x, y or z, and so isn't a further field.
+pub fn is_coordinate(nth: Int, skip: Skip) -> Bool { skip <= nth < skip + 3 }
+
 pub fn field_end(text: [u8], start: Size) -> Size {
   require start <= text.size
   claim start <= result <= text.size

@@ -100,6 +100,21 @@ inline fn with_zeros(digits: Int, count: Int) -> SignedDigits? {
   units
 }
 
+// How many significant digits it has. Zero has one.
+pub fn Figure.digit_count(self) -> Int {
+  claim 0 < result <= 19
+
+  max(@digits, 1).ilog10() + 1
+}
+
+// How many bytes it takes to print.
+pub fn Figure.printed_size(self) -> Int {
+  claim 0 < result <= 64
+
+  fraction = if @shown > 0 { 1 + Int(@shown) } else { 0 }
+  Int(@is_negative) + max(@digit_count() - @needed, 1) + fraction
+}
+
 pub fn Figure.print(self, edit output: List<u8>) {
   claim output == old output + @spelling()
 

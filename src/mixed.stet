@@ -43,7 +43,7 @@ fn sample_of(text: [u8]) -> SampleLines {
   sample
 }
 
-// Returns the fields that often change between a number and text, from one point to the next.
+// Returns the further fields that often change between a number and text, from point to point.
 fn fields_in(sample: [u8], places: Places, skip: Skip) -> FieldSet {
   var splitter = Splitter.new(places, skip), pattern = List<u8>(), row = Row {}
   var was_number: [Bool?; fields.set_size] = [none; fields.set_size]
@@ -60,10 +60,12 @@ fn fields_in(sample: [u8], places: Places, skip: Skip) -> FieldSet {
       if at == body.size { break }
 
       field = body[at..field_end(body, at)]
+      at = body.skip(at + field.size, separators)
+      if fields.is_coordinate(nth, skip) { continue }
+
       is_number = figures.read_figure(field) is not none
       if was_number[nth] == not is_number { changes[nth] += 1 }
       was_number[nth] = is_number
-      at = body.skip(at + field.size, separators)
     }
   }
 
@@ -72,8 +74,7 @@ fn fields_in(sample: [u8], places: Places, skip: Skip) -> FieldSet {
     if count >= fewest_changes { mixed |= 1 << nth }
   }
 
-  // A plus in front of x, y or z doesn't make it text.
-  mixed & ~(0b111 << skip)
+  mixed
 }
 
 // Returns those of the mixed fields that are best kept as text. `size_with` tries a choice.

@@ -3,7 +3,7 @@
 import ./figures { Figure, ShownPlaces, max_shown_places }
 import ./lines { Coordinate }
 import ./sampling { spread }
-import ./styles { Precision, Scale, Step, code_count, digit_count, last_place, whole_step }
+import ./styles { Precision, Scale, Step, code_count, last_place, whole_step }
 
 const sample_size = 512
 const run_size = 32
@@ -65,9 +65,9 @@ fn with_precision(sample: Sample) -> Scale? {
   if sample.all(figure => figure.shown == sample[0].shown) { return none }
 
   // As with places, a few wild numbers have no say.
-  counts = sample.map(digit_count).sorted()
+  counts = sample.map(figure => figure.digit_count()).sorted()
   precision = try Precision.of(counts[19 * counts.size / 20])
-  usual = sample.filter(figure => figure.digits > 0 and digit_count(figure) <= precision)
+  usual = sample.filter(figure => figure.digits > 0 and figure.digit_count() <= precision)
   last_places = usual.map(figure => last_place(figure, precision)).sorted()
   if usual.all(figure => figure.needed <= last_places[0]) { return none }
 

@@ -16,15 +16,9 @@ pub type Step = Int where whole_step <= it <= 1 << 60
 // A count of significant digits.
 pub type Precision = Int where 1 <= it <= 15
 
-pub fn digit_count(figure: Figure) -> Int {
-  claim 0 < result <= 19
-
-  max(figure.digits, 1).ilog10() + 1
-}
-
 // The decimal place of the last of these significant digits.
 pub fn last_place(figure: Figure, precision: Precision) -> Int {
-  figure.needed + precision - digit_count(figure)
+  figure.needed + precision - figure.digit_count()
 }
 
 // A column's unit is the last of this many decimal places, and its levels are a step apart. An
@@ -121,7 +115,12 @@ pub fn Style.field_at(self, level: Level) -> Field {
 
   var figure = Figure { is_negative: units < 0, digits, needed, shown: needed }
   figure.shown = @places_shown(figure)
-  padding = if @width is some(width) { u16(max(width - size_of(figure), 0)) } else { @padding }
+  padding = if @width is some(width) {
+    u16(max(width - figure.printed_size(), 0))
+  } else {
+    @padding
+  }
+
   Field { gap: @gap, padding, figure }
 }
 
@@ -136,8 +135,8 @@ pub fn Style.learn(edit self, field: Field, expected: Field) {
   figure = field.figure
   if figure.shown != @places_shown(figure) { @fewest_shown = figure.shown }
   if field.padding != expected.padding {
-    width = field.padding + size_of(figure)
-    @width = if width == @padding + size_of(@last) { Span.of(width) } else { none }
+    width = field.padding + figure.printed_size()
+    @width = if width == @padding + @last.printed_size() { Span.of(width) } else { none }
   }
 
   if @scale.has_codes and @scale.units_of(figure) is some(units) and not @codes.has(units) {
@@ -148,18 +147,4 @@ pub fn Style.learn(edit self, field: Field, expected: Field) {
   @gap = field.gap
   @padding = field.padding
   @last = figure
-}
-
-// How many bytes it takes to print.
-fn size_of(figure: Figure) -> Int {
-  claim 0 < result <= 64
-
-  var digits = 1, rest = figure.digits / 10
-  while rest > 0 and digits < 15 {
-    digits += 1
-    rest /= 10
-  }
-
-  fraction = if figure.shown > 0 { 1 + Int(figure.shown) } else { 0 }
-  Int(figure.is_negative) + max(digits - figure.needed, 1) + fraction
 }

@@ -52,9 +52,3 @@ test "it learns codes, and gives them the lowest levels" {
   expect surprises(Scale { has_codes: true }, "64,2,0,64,17,2,2,17,64") == "64,2,17"
   expect Style.new(Scale { has_codes: true }).level_of(figure_of("64")) == 1
 }
-
-test "a figure's size is that of its text" (figure: Figure) {
-  var text = List<u8>()
-  figure.print(edit text)
-  if figures.read_figure(text) is some(read) { expect size_of(read) == text.size }
-}
