@@ -3,8 +3,8 @@
 // A file may hold several stations, or stretches that aren't a scan at all, and an estimate slowly
 // drifts off as a long scan goes on. So the points are judged a stretch at a time.
 
+import ./fillers
 import ./lines { Point }
-import ./sampling { spread }
 import ./scanner { Beam, Scanner, unit }
 import ./search { attempts_made }
 import ./tracker { Tracker, is_near }
@@ -20,12 +20,17 @@ const switch_penalty = 100
 const max_point_penalty = 2 * 64 + jump_penalty
 type Penalty = Int where 0 <= it <= stretch_size * max_point_penalty
 
-// Some exporters write a filler, such as 0 0 0, for each missed beam. A point is taken for one if
-// it's the same as the point this many before it.
-const filler_lag = 32
-
 // A stretch's penalty has to be above this to be worth a search.
 const tolerable_penalty = 500
+
+// Below this, the scanner serves a stretch, so a search would only refine it and not replace it.
+fn serving_limit(plain_penalty: Penalty) -> Int { plain_penalty * 2 / 3 }
+
+// Below this, with the switch paid for, a scanner that was found is worth adopting.
+fn adopting_limit(to_beat: Penalty) -> Int { to_beat * 4 / 5 }
+
+// Below this, a scanner that was found is surely the stretch's own, so the search can stop.
+fn convincing_limit(plain_penalty: Penalty) -> Int { plain_penalty / 3 }
 
 // A search costs as much as packing dozens of stretches, so each that fails doubles the wait.
 const shortest_wait = 1
@@ -60,7 +65,7 @@ data Trial {
 // apart, any point is near one, even another station's. But those don't take the beams in turn.
 fn Trial.is_served(self, points: [Point], usual_in_turn: Percent) -> Bool {
   if @penalty <= tolerable_penalty { return true }
-  @in_turn >= usual_in_turn / 2 and @penalty < try_tracker(none, points).penalty * 2 / 3
+  @in_turn >= usual_in_turn / 2 and @penalty < serving_limit(plain_penalty_of(points))
 }
 
 spec fn scanner_of(tracker: Tracker?) -> Scanner? { tracker.map(follower => follower.scanner()) }
@@ -123,35 +128,54 @@ pub fn Planner.plan(edit self, points: [Point]) -> Plan {
 
   claim @may_search == old @may_search and (@may_search or attempts_made() == 0)
 
-  var trial = try_tracker(@tracker, points), new_scanner: Scanner? = none
+  trial = try_tracker(@tracker, points)
   is_served = trial.is_served(points, @usual_in_turn)
-  payout = if is_served { min(served_earnings, @reward) } else { 0 }
-  @reward -= payout
-  @finding.earn(max(payout, steady_earnings))
-  @refining.earn(refining_earnings)
-  if is_served {
-    @finding = Pacer { credits: @finding.credits }
-    @usual_in_turn = (7 * @usual_in_turn + trial.in_turn) / 8
-  }
+  @pay_pacers(is_served)
+  if is_served { @note_served(trial) }
 
   edit pacer = if is_served { @refining } else { @finding }
-  if @may_search and pacer.search(points, trial.penalty) is some(better) {
-    new_scanner = better.tracker.map(follower => follower.scanner())
-
-    // It was chosen for this stretch, and will do worse on others.
-    @usual_in_turn = better.in_turn / 2
-    trial = better
-    @reward = if new_scanner is none { 0 } else { max_credits }
-    @refining = Pacer { credits: @refining.credits }
-  }
+  if @may_search and pacer.search(points, trial.penalty) is some(better) { return @adopt(better) }
 
   @tracker = trial.tracker
+  Plan { beams: take trial.beams }
+}
+
+// Gives each pacer what a stretch earns, and brings its next search one stretch nearer.
+fn Planner.pay_pacers(edit self, is_served: Bool) {
+  payout = if is_served { min(served_earnings, @reward) } else { 0 }
+  @reward -= payout
+  @finding.pass_stretch(max(payout, steady_earnings))
+  @refining.pass_stretch(refining_earnings)
+}
+
+// The scanner still serves, so when it's lost, the search for the next needn't wait.
+fn Planner.note_served(edit self, trial: Trial) {
+  @finding.reset_wait()
+  @usual_in_turn = (7 * @usual_in_turn + trial.in_turn) / 8
+}
+
+// Switches to the scanner that a search found, and returns the plan for its first stretch.
+fn Planner.adopt(edit self, take trial: Trial) -> Plan {
+  new_scanner = trial.tracker.map(follower => follower.scanner())
+  @tracker = trial.tracker
+  @reward = if new_scanner is none { 0 } else { max_credits }
+  @refining.reset_wait()
+
+  // It was chosen for this stretch, and will do worse on others.
+  @usual_in_turn = trial.in_turn / 2
   Plan { new_scanner, beams: take trial.beams }
 }
 
-fn Pacer.earn(edit self, credits: Credits) {
-  @credits = min(@credits + credits, max_credits)
+fn Pacer.pass_stretch(edit self, earnings: Credits) {
+  @credits = min(@credits + earnings, max_credits)
   @stretches_left = max(@stretches_left - 1, 0)
+}
+
+// Forgets the searches so far, so that the next is due at once. The credits stay as they are.
+fn Pacer.reset_wait(edit self) {
+  @wait = shortest_wait
+  @stretches_left = 0
+  @accepted_penalty = 0
 }
 
 // Returns a better trial, if a search is due and finds one.
@@ -177,17 +201,19 @@ fn better_trial(points: [Point], to_beat: Penalty, edit attempts: Size) -> Trial
   claim attempts_made() == old attempts - attempts
   claim if result is some(trial) { trial.suits(points) }
 
-  measured = without_filler(points)
+  measured = fillers.leave_out(points)
   var best: Trial? = none, size = measured.size
-  plain_penalty = try_tracker(none, points).penalty
+  plain_penalty = plain_penalty_of(points)
   loop {
     if search.find_scanner(measured[..size], edit attempts) is some(found) {
       trial = try_tracker(Tracker.new(found.grid, found.jitter, found.reach), points)
-      if trial.penalty + switch_penalty < (best?.penalty else to_beat) * 4 / 5 { best = trial }
+      if trial.penalty + switch_penalty < adopting_limit(best?.penalty else to_beat) {
+        best = trial
+      }
 
       // Fewer points are no help if these agree on a scanner, and it's the first stretch's.
       is_agreed = found.jitter == 0.0 or found.evidence > search.ample_evidence
-      if is_agreed and trial.penalty < plain_penalty / 3 { return best }
+      if is_agreed and trial.penalty < convincing_limit(plain_penalty) { return best }
     }
 
     if size <= stretch_size { return best }
@@ -195,13 +221,8 @@ fn better_trial(points: [Point], to_beat: Penalty, edit attempts: Size) -> Trial
   }
 }
 
-// Leaves out a point that turns up all through the scan. A search would take it for many strays.
-fn without_filler(points: [Point]) -> List<Point> {
-  samples = spread(points.size, 256).map(at => points[at])
-  filler =
-    samples.first_where(point => samples.count(other => other == point) >= 4) else return points
-  points.filter(point => point != filler)
-}
+// The first stretch's penalty, if all its points were stored plainly.
+fn plain_penalty_of(points: [Point]) -> Penalty { try_tracker(none, points).penalty }
 
 fn try_tracker(take tracker: Tracker?, points: [Point]) -> Trial {
   claim result.suits(points) and scanner_of(result.tracker) == scanner_of(old tracker)
@@ -224,7 +245,7 @@ fn try_tracker(take tracker: Tracker?, points: [Point]) -> Trial {
     }
 
     // No scanner could make a filler cheaper, so it's no reason to search for one.
-    if at >= filler_lag and points[at] == points[at - filler_lag] { continue }
+    if fillers.is_repeat(points, at) { continue }
 
     penalty += step_penalty(points[max(at - 1, 0)], points[at])
   }
