@@ -25,7 +25,7 @@ pub fn unpack_all(archive: [u8]) -> List<u8> {
   var unpacker = unpack.Unpacker.new(), text = List<u8>(), at = 0
   while not unpacker.is_finished {
     input = archive[at..].first_items(frames.lookahead)
-    at += unpacker.read_frame(input, piece => text.extend(piece), (_, _) => {})
+    at += unpacker.read_frame(input, piece => text.extend(piece))
   }
 
   text

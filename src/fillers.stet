@@ -1,10 +1,8 @@
-// Tells fillers from measured points. Some exporters write one, such as 0 0 0, for each missed
-// beam.
+// Spots fillers. Some exporters write one fixed point, such as 0 0 0, for each missed beam.
 //
-// There are two ways, since neither would do for the other's job. Every stretch is judged, which
-// calls for a test that's quick and only looks nearby, and that may miss scattered fillers.
-// Searches are rare, but each filler misleads them, so they can afford a pass over the rest of the
-// batch.
+// There are two ways, since neither would do the other's job. Every stretch is judged, so that test
+// has to be quick and look only nearby, and it may miss scattered fillers. A search is misled by
+// each one that's left, but is rare enough to afford a pass over the rest of the batch.
 
 import ./lines { Point }
 import ./sampling { spread }

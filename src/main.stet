@@ -7,11 +7,9 @@ import ./fields { Skip }
 import ./frames { Damage }
 import ./head { Head, LineCount }
 import ./pack
-import ./records { Record }
-import ./rows { Row }
 import ./self_check
 import ./summary
-import ./unpack
+import ./unpack { Unpacker }
 
 // All that it writes is standard output or a save that's all or nothing, and only once that output
 // was found not to be the input.
@@ -21,9 +19,12 @@ claim before io.save_or_print(written, _) { is_input(out: written) returned fals
 
 // Shrinks a laser scan, written as lines of x, y and z, and restores it exactly.
 type Command =
-  | pack(Packing)      // turn a scan into an archive
-  | unpack(Unpacking)  // turn an archive back into its scan, or just its start with --first N
-  | info(Files)        // check an archive, and describe the scanners that were recovered
+  // turn a scan into an archive
+  | pack(Files, Packing)
+  // turn an archive back into its scan, or just its start with --first N
+  | unpack(Files, Unpacking)
+  // check an archive, and describe the scanners that were recovered
+  | info(Files)
 
 data Files {
   input: cli.FileOrDash?,  // what to read, in place of standard input
@@ -31,21 +32,17 @@ data Files {
 }
 
 data Packing {
-  input: cli.FileOrDash?,  // what to read, in place of standard input
-  out: cli.FileOrDash?,    // where to write, in place of standard output
-  skip: Skip = 0,          // how many fields come before x, such as a point number
+  skip: Skip = 0,  // how many fields come before x, such as a point number
 }
 
 data Unpacking {
-  input: cli.FileOrDash?,  // what to read, in place of standard input
-  out: cli.FileOrDash?,    // where to write, in place of standard output
-  first: LineCount?,       // write only the first N lines
+  first: LineCount?,  // write only the first N lines
 }
 
 Command is cli.Cli
-Packing is cli.Cli { input as "FILE", out as "-o --out", skip as "--skip N" }
-Unpacking is cli.Cli { input as "FILE", out as "-o --out", first as "--first N" }
 Files is cli.Cli { input as "FILE", out as "-o --out" }
+Packing is cli.Cli { skip as "--skip N" }
+Unpacking is cli.Cli { first as "--first N" }
 
 table Refusal      | message: LogLine {
   replaces_input   | "the output would replace the input"
@@ -70,7 +67,7 @@ fn unpack_stream(edit reader: io.Reader, write: fn([u8]) fails io.Error) {
   // No archive can crash it, not even one that was made to.
   claim never panics
 
-  read_archive(edit reader, write, (_, _) => {})
+  read_archive(edit reader, (edit unpacker, input) => unpacker.read_frame(input, write))
 }
 
 // The frame that holds the last of the lines is decoded to its end, where its text is checked. The
@@ -78,49 +75,52 @@ fn unpack_stream(edit reader: io.Reader, write: fn([u8]) fails io.Error) {
 fn unpack_first(edit reader: io.Reader, line_count: LineCount, write: fn([u8]) fails io.Error) {
   claim never panics
 
-  var unpacker = unpack.Unpacker.new(), first = Head.new(line_count)
-  while not unpacker.is_finished {
-    _ = reader.fill(frames.lookahead)
-    size = if first.is_complete() {
-      unpacker.skip_frame(reader.buffered())
-    } else {
-      unpacker.read_frame(reader.buffered(), piece => write(first.keep(piece)), (_, _) => {})
-    }
-
-    reader.skip(size)
-  }
+  var first = Head.new(line_count)
+  read_archive(edit reader, (edit unpacker, input) => {
+    if first.is_complete() { return unpacker.skip_frame(input) }
+    unpacker.read_frame(input, piece => write(first.keep(piece)))
+  })
 }
 
-fn read_archive(
-  edit reader: io.Reader,
-  write: fn([u8]) fails io.Error,
-  observe: fn(Record, read Row?),
-) {
-  var unpacker = unpack.Unpacker.new()
-  while not unpacker.is_finished {
-    _ = reader.fill(frames.lookahead)
-    size = unpacker.read_frame(reader.buffered(), write, observe)
-    reader.skip(size)
-  }
-}
-
-fn describe_stream(edit reader: io.Reader) -> Text {
+fn describe_stream(edit reader: io.Reader, write: fn([u8]) fails io.Error) {
   var tally = summary.Summary.new(), text_size = 0
-  read_archive(
-    edit reader,
-    text => { text_size += text.size },
-    (record, row) => tally.add(record, row),
-  )
-  tally.report(text_size, reader.position())
+  read_archive(edit reader, (edit unpacker, input) => {
+    unpacker.read_frame(
+      input,
+      text => { text_size += text.size },
+      (record, row) => tally.add(record, row),
+    )
+  })
+
+  write(tally.report(text_size, reader.position()))
 }
 
-// Opens the input, unless writing the output would replace it, or an archive that's to be spared.
-fn Files.open(self, spares_archives: Bool) -> io.Reader {
-  input = if @input is some(named) { named.path() } else { none }
-  if is_input(@out_path(), input) { fail Refusal.replaces_input }
-  if spares_archives and is_archive(@out_path()) { fail Refusal.replaces_archive }
-  io.reader_or_stdin(input)
+// Passes each frame in turn to `take_frame`, which reads or skips it and returns its size.
+fn read_archive<E>(edit reader: io.Reader, take_frame: fn(edit Unpacker, [u8]) -> Size fails E) {
+  var unpacker = Unpacker.new()
+  while not unpacker.is_finished {
+    _ = reader.fill(frames.lookahead)
+    size = take_frame(edit unpacker, reader.buffered())
+    reader.skip(size)
+  }
 }
+
+// Has `work` turn the input into the output, unless that would replace the input, or an archive
+// that's to be spared. An output file is only replaced once all of it has been written.
+fn Files.convert<E>(
+  self,
+  spares_archives: Bool,
+  work: fn(edit io.Reader, fn([u8]) fails io.Error) fails E,
+) {
+  (input, out) = (path_of(@input), path_of(@out))
+  if is_input(out, input) { fail Refusal.replaces_input }
+  if spares_archives and is_archive(out) { fail Refusal.replaces_archive }
+
+  var reader = io.reader_or_stdin(input)
+  io.save_or_print(out, write => work(edit reader, write))
+}
+
+fn path_of(file: cli.FileOrDash?) -> Path? { (try file).path() }
 
 // None stands for a standard stream, which the shell may have opened on any file.
 fn is_input(out: Path?, input: Path?) -> Bool {
@@ -136,8 +136,6 @@ fn stat_stdin() -> io.Stat? {
   if Stdin.stat_file() is :ok(redirected) { redirected } else { io.stat("/dev/stdin") }
 }
 
-fn Files.out_path(self) -> Path? { (try @out).path() }
-
 // Whether it's a regular file that begins as an archive does, even if the rest is damaged.
 fn is_archive(out: Path?) -> Bool {
   named = out else return false
@@ -147,30 +145,27 @@ fn is_archive(out: Path?) -> Bool {
     and start == frames.signature.bytes
 }
 
-// An output file is only replaced once all of it has been written.
 fn run(command: Command) {
-  // Only a command that keeps the whole of its input may write over an archive.
+  // Only a command that keeps the whole of its input may write over an archive. What feeds a pipe
+  // can't be told, so for the others, any archive may be the one that's being looked at.
   claim before io.save_or_print(written, _) {
-    command is :pack(_) | :unpack(Unpacking { first: none, .. })
+    command is :pack(_, _) | :unpack(_, Unpacking { first: none })
       or is_archive(out: written) returned false
   }
 
-  files = match command {
-    :pack(Packing { input, out, .. }) => Files { input, out }
-    :unpack(Unpacking { input, out, .. }) => Files { input, out }
-    :info(named) => named
+  match command {
+    :pack(files, Packing { skip }) => files.convert(
+      spares_archives: false,
+      (edit reader, write) => pack_stream(edit reader, skip, write),
+    )
+    :unpack(files, Unpacking { first: none }) =>
+      files.convert(spares_archives: false, unpack_stream)
+    :unpack(files, Unpacking { first: some(count) }) => files.convert(
+      spares_archives: true,
+      (edit reader, write) => unpack_first(edit reader, count, write),
+    )
+    :info(files) => files.convert(spares_archives: true, describe_stream)
   }
-
-  // What feeds a pipe can't be told, so any archive may be the one that's being looked at.
-  var reader =
-    files.open(spares_archives: command is :info(_) | :unpack(Unpacking { first: some(_), .. }))
-  io.save_or_print(files.out_path(), write => match command {
-    :pack(packing) => pack_stream(edit reader, packing.skip, write)
-    :unpack(Unpacking { first: some(line_count), .. }) =>
-      unpack_first(edit reader, line_count, write)
-    :unpack(_) => unpack_stream(edit reader, write)
-    :info(_) => write(describe_stream(edit reader))
-  })
 }
 
 fn main() -> u8 {

@@ -9,14 +9,10 @@ pub fn refuse_own_archive() -> never { panic("a batch wouldn't unpack to its own
 pub fn unpacks_to(edit checker: Unpacker, archive: [u8], text: [u8]) -> Bool {
   var at = 0, matched = 0, is_same = true
   while at < archive.size {
-    at += checker.read_frame(
-      archive[at..],
-      piece => {
-        is_same = is_same and text[matched..].starts_with(piece)
-        if is_same { matched += piece.size }
-      },
-      (_, _) => {},
-    ) catch _ {
+    at += checker.read_frame(archive[at..], piece => {
+      is_same = is_same and text[matched..].starts_with(piece)
+      if is_same { matched += piece.size }
+    }) catch _ {
       return false
     }
   }

@@ -27,7 +27,7 @@ pub fn Unpacker.read_frame<E>(
   edit self,
   input: [u8],
   emit: fn([u8]) fails E,
-  observe: fn(Record, read Row?),
+  observe: fn(Record, read Row?) = ignore_record,
 ) -> Size {
   claim if succeeds { 0 < result <= input.size }
 
@@ -42,6 +42,8 @@ pub fn Unpacker.read_frame<E>(
   if frame.text_checksum != @text_checksum { fail Damage.wrong_text }
   size
 }
+
+pub fn ignore_record(_record: Record, _row: read Row?) {}
 
 // Like `read_frame`, but only checks the frame, which is far quicker. The frames after it depend on
 // its records, so they have to be skipped too.

@@ -93,7 +93,7 @@ fn frames_of(archive: [u8]) -> List<List<u8>> {
 fn pieces_of(archive: [u8]) -> (List<List<u8>>, Bool) {
   var unpacker = Unpacker.new(), pieces = List<List<u8>>(), at = 0
   while not unpacker.is_finished {
-    at += unpacker.read_frame(archive[at..], piece => pieces.push(piece), (_, _) => {}) catch _ {
+    at += unpacker.read_frame(archive[at..], piece => pieces.push(piece)) catch _ {
       return (pieces, false)
     }
   }
