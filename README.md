@@ -114,7 +114,7 @@ as a *record*. Records are grouped into *frames*, and each frame has a checksum 
   was made, can crash unpacking, with or without `--first`. That doesn't cover `info`, running out of
   memory, or a run that never ends.
 - `--first N` keeps exactly the first N lines of the text that it's handed, or all of them if there
-  are fewer (src/head.stet). Handing it the text, stopping and writing the lines are only tested.
+  are fewer (src/first_lines.stet). Handing it the text, stopping and writing the lines are only tested.
 - A frame is only decoded if its CRC is right. The step by which `--first` skips a frame makes the
   same check. That `--first` takes this step for all the later frames is only tested.
 - A point is never put on a beam that's far from it. Far means that a coordinate is off by more than

@@ -11,7 +11,7 @@ import ./figures { Digits, Figure, ShownPlaces }
 import ./frames { Damage }
 import ./number_coder { NumberCoder }
 import ./range_coder { Coded, Decoder, Encoder, Odds }
-import ./rows { Cell, Field, Span }
+import ./rows { Cell, Field, ByteCount }
 import ./scanner { BeamCount }
 import ./styles { Level, Scale, Style }
 import ./trends { Clue, Forecast, Place, Trend, doubt_levels }
@@ -172,5 +172,5 @@ inline fn field_of(parts: [Part; part_count]) -> Field? {
     shown: try ShownPlaces.of(shown),
   }
 
-  Field { gap: try Span.of(gap), padding: try Span.of(padding), figure }
+  Field { gap: try ByteCount.of(gap), padding: try ByteCount.of(padding), figure }
 }

@@ -34,7 +34,7 @@ pub type HitCoder {
   needs_correction: [Odds; situations] = [Odds.new(); situations],
   corrections: NumberCoder = NumberCoder.new(),
 }
-  // It holds one column for each of the scanner's beams, and no more.
+  // It holds one history for each of the scanner's beams, and no more.
   claim @landing < @sweeps.beam_count() == @head.scanner.beam_count
 
 pub fn HitCoder.new(device: Scanner) -> HitCoder {

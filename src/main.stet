@@ -4,8 +4,8 @@ import cli
 import io
 import ./batches
 import ./fields { Skip }
+import ./first_lines { FirstLines, LineCount }
 import ./frames { Damage }
-import ./head { Head, LineCount }
 import ./pack
 import ./self_check
 import ./summary
@@ -75,7 +75,7 @@ fn unpack_stream(edit reader: io.Reader, write: fn([u8]) fails io.Error) {
 fn unpack_first(edit reader: io.Reader, line_count: LineCount, write: fn([u8]) fails io.Error) {
   claim never panics
 
-  var first = Head.new(line_count)
+  var first = FirstLines.new(line_count)
   read_archive(edit reader, (edit unpacker, input) => {
     if first.is_complete() { return unpacker.skip_frame(input) }
     unpacker.read_frame(input, piece => write(first.keep(piece)))

@@ -200,7 +200,7 @@ fn arc_of(pose: Pose, pair: Pair) -> fit.Arc {
 }
 
 // A pair, and how many beam steps lead from one of its points to the other.
-data Span { pair: Pair, steps: F64 }
+data CountedPair { pair: Pair, steps: F64 }
 
 // Where points are close together, a rough answer's pairs are several points apart, and so they
 // take in missed beams. That blurs its pose and stretches its step. This fits it again, to pairs
@@ -210,19 +210,19 @@ fn recounted(rough: Resection, points: [Point]) -> Resection {
 
   pose = rough.grid.pose
   stride = max(rough.stride, shortest_run)
-  spans = spread(max(points.size - stride, 0), counted_pairs)
-    .map(at => span_of(pose, points[at..at + stride + 1]))
-  if spans.size < fewest_pairs { return rough }
+  counted = spread(max(points.size - stride, 0), counted_pairs)
+    .map(at => count_steps(pose, points[at..at + stride + 1]))
+  if counted.size < fewest_pairs { return rough }
 
-  beam_step = median(spans.map(span => arc_of(pose, span.pair).angle.value.abs() / span.steps))
+  beam_step = median(counted.map(each => arc_of(pose, each.pair).angle.value.abs() / each.steps))
   if not (beam_step > 0.0) { return rough }
 
   Fit { grid: found, misfit } = fit.improve(
     Grid { ..rough.grid, beam_step },
-    spans,
+    counted,
     rough.reach,
     30,
-    (guess, span) => residual_between(guess, span.pair, span.steps, span.steps),
+    (guess, each) => residual_between(guess, each.pair, each.steps, each.steps),
   )
   if misfit < 0.7 * rough.misfit { Resection { ..rough, grid: found, misfit } } else { rough }
 }
@@ -230,7 +230,7 @@ fn recounted(rough: Resection, points: [Point]) -> Resection {
 // Counts the steps from a run's first point to its last. The right count makes a comb that all its
 // points line up with, even if the pose is some way off. Twice that count would too, so this only
 // tries those that have under half of the beams missed.
-fn span_of(pose: Pose, run: [Point]) -> Span {
+fn count_steps(pose: Pose, run: [Point]) -> CountedPair {
   require run.size > 0
 
   last = run.size - 1
@@ -247,7 +247,7 @@ fn span_of(pose: Pose, run: [Point]) -> Span {
     if score > best_score { (best, best_score) = (steps, score) }
   }
 
-  Span { pair, steps: F64(best) }
+  CountedPair { pair, steps: F64(best) }
 }
 
 // Doubles the stride until many pairs straddle two sweeps, which shows as a worse fit.

@@ -1,4 +1,4 @@
-// Codes each line's row: its shape, which is usually that of the row before, and then its cells.
+// Codes each line's row: its layout, which is usually that of the row before, and then its cells.
 
 part proofs/row_coder
 
@@ -6,7 +6,7 @@ import ./change_coder { ChangeCoder, Part }
 import ./column_coder { ColumnCoder }
 import ./frames { Damage }
 import ./range_coder { Coded, Decoder, Encoder }
-import ./rows { Cell, ColumnCount, Lead, LeadCells, Row, Span, max_columns }
+import ./rows { Cell, ColumnCount, Lead, LeadCells, Row, ByteCount, max_columns }
 import ./scanner { BeamCount }
 import ./styles { Scale }
 import ./trends { Clue, Place }
@@ -16,12 +16,12 @@ pub type ColumnIndex = Int where 0 <= it < max_columns
 // A hit has a place. Any other point has the cells of the last hit to go by.
 pub data Clues { place: Place? = none, last_hit: [Cell] = [] }
 
-data Shape { lead: Lead, size: ColumnCount }
+data Layout { lead: Lead, size: ColumnCount }
 
 pub type RowCoder {
   pub readonly row: Row = Row {},
   beam_count: BeamCount?,
-  shapes: ChangeCoder<3> = ChangeCoder.new(),
+  layouts: ChangeCoder<3> = ChangeCoder.new(),
   columns: List<ColumnCoder> = [],  // Only as many as a row or a scale has called for.
 }
   claim @row.cells.size <= @columns.size <= max_columns
@@ -42,7 +42,7 @@ pub fn RowCoder.put(edit self, edit encoder: Encoder, clues: Clues, row: Row) {
   spec coded = (old self).coded(clues, row)
   claim encoder.decisions == old encoder.decisions + coded.decisions and self == coded.coder
 
-  @put_shape(edit encoder, shape_of(row))
+  @put_layout(edit encoder, layout_of(row))
   @put_cells(edit encoder, clues, row.cells)
 }
 
@@ -59,37 +59,37 @@ pub fn RowCoder.advance(edit self, edit decoder: Decoder, clues: Clues) fails Da
     }
   }
 
-  @get_shape(edit decoder)
+  @get_layout(edit decoder)
   @get_cells(edit decoder, clues)
 }
 
-inline fn RowCoder.put_shape(edit self, edit encoder: Encoder, shape: Shape) {
-  spec coded = (old self).coded_shape(shape)
+inline fn RowCoder.put_layout(edit self, edit encoder: Encoder, layout: Layout) {
+  spec coded = (old self).coded_layout(layout)
   claim encoder.decisions == old encoder.decisions + coded.decisions and self == coded.coder
 
-  @shapes.put(edit encoder, shape_of(@row).parts(), shape.parts())
-  @reshape(shape)
+  @layouts.put(edit encoder, layout_of(@row).parts(), layout.parts())
+  @set_layout(layout)
 }
 
-inline fn RowCoder.get_shape(edit self, edit decoder: Decoder) fails Damage {
-  claim every shape: Shape {
-    spec coded = (old self).coded_shape(shape)
+inline fn RowCoder.get_layout(edit self, edit decoder: Decoder) fails Damage {
+  claim every layout: Layout {
+    spec coded = (old self).coded_layout(layout)
     if (old decoder).expects(coded.decisions) {
       succeeds and self == coded.coder and decoder.has_read(coded.decisions, old decoder)
     }
   }
 
-  parts = @shapes.get(edit decoder, shape_of(@row).parts()) else fail :bad_record
-  @reshape(Shape.of_parts(parts) else fail :bad_record)
+  parts = @layouts.get(edit decoder, layout_of(@row).parts()) else fail :bad_record
+  @set_layout(Layout.of_parts(parts) else fail :bad_record)
 }
 
-inline fn RowCoder.reshape(edit self, shape: Shape) {
-  claim self == (old self).reshaped(shape)
+inline fn RowCoder.set_layout(edit self, layout: Layout) {
+  claim self == (old self).with_layout(layout)
 
-  add_columns(edit @columns, shape.size)
-  @row.lead = shape.lead
-  @row.cells.truncate(shape.size)
-  @row.cells.grow_to(shape.size, none)
+  add_columns(edit @columns, layout.size)
+  @row.lead = layout.lead
+  @row.cells.truncate(layout.size)
+  @row.cells.grow_to(layout.size, none)
 }
 
 inline fn add_columns(edit columns: List<ColumnCoder>, count: ColumnCount) {
@@ -145,14 +145,14 @@ inline fn Clues.for_column(self, column: ColumnCoder, at: Int) -> Clue {
   column.clue(@place, @last_hit.get(at) else none)
 }
 
-inline fn shape_of(row: Row) -> Shape { Shape { lead: row.lead, size: row.cells.size } }
+inline fn layout_of(row: Row) -> Layout { Layout { lead: row.lead, size: row.cells.size } }
 
-inline fn Shape.parts(self) -> [Part; 3] { [@lead.bytes, @lead.cells, @size] }
+inline fn Layout.parts(self) -> [Part; 3] { [@lead.bytes, @lead.cells, @size] }
 
 // Returns none if a part is out of range.
-inline fn Shape.of_parts(parts: [Part; 3]) -> Shape? {
-  Shape {
-    lead: Lead { bytes: try Span.of(parts[0]), cells: try LeadCells.of(parts[1]) },
+inline fn Layout.of_parts(parts: [Part; 3]) -> Layout? {
+  Layout {
+    lead: Lead { bytes: try ByteCount.of(parts[0]), cells: try LeadCells.of(parts[1]) },
     size: try ColumnCount.of(parts[2]),
   }
 }

@@ -23,7 +23,7 @@ fn whole_number(digits: Digits) -> Cell {
   Field { gap: 0, padding: 1, figure: Figure { is_negative: false, digits, needed: 0, shown: 0 } }
 }
 
-test "rows come back, whatever their shapes" (written: List<(Place?, Row)>) {
+test "rows come back, whatever their layouts" (written: List<(Place?, Row)>) {
   _ = expect_round_trip(written)
 }
 
@@ -45,10 +45,10 @@ test "only the columns that are called for are set up" {
   expect coder.columns.size == 3 and coder.scale(2) == Scale {}
 }
 
-test "an impossible shape is refused" {
+test "an impossible layout is refused" {
   var encoder = Encoder.new(), writing = RowCoder.new(none), reading = RowCoder.new(none)
   parts: [Part; 3] = each([4097, 0, 0], [0, -1, 0], [0, 0, max_columns + 1])
-  writing.shapes.put(edit encoder, [0; 3], parts)
+  writing.layouts.put(edit encoder, [0; 3], parts)
   coded = encoder.finish()
 
   var decoder = Decoder.new(coded)

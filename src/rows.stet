@@ -17,17 +17,17 @@ pub const max_columns = max_numbers + max_names
 
 pub type ColumnCount = Int where 0 <= it <= max_columns
 pub type LeadCells = u8 where it <= max_columns
-pub type Span = u16 where it <= max_line_size
+pub type ByteCount = u16 where it <= max_line_size
 
 // A number comes after `gap` more bytes of the pattern, and then `padding` spaces.
-pub data Field { gap: Span, padding: Span, figure: Figure }
+pub data Field { gap: ByteCount, padding: ByteCount, figure: Figure }
 
 // None stands for a field that stays text.
 pub type Cell = Field?
 pub type Cells = List<Cell> where it.size <= max_columns
 
 // How much comes before x: bytes of the pattern, and cells.
-pub data Lead { bytes: Span = 0, cells: LeadCells = 0 }
+pub data Lead { bytes: ByteCount = 0, cells: LeadCells = 0 }
 
 // The gaps count from the start of the pattern in the lead, and from z after it.
 pub data Row { lead: Lead = Lead {}, cells: Cells = [] }

@@ -4,7 +4,7 @@
 
 import ./figures { Digits, Figure, ShownPlaces }
 import ./lines { Coordinate, max_coordinate }
-import ./rows { Field, Span }
+import ./rows { Field, ByteCount }
 
 pub type Level = Coordinate
 
@@ -80,11 +80,11 @@ fn rounded(exact: i128, digits: Precision) -> i128 {
 pub type Style {
   pub readonly scale: Scale = Scale {},
   fewest_shown: ShownPlaces = 0,
-  gap: Span = 0,
-  padding: Span = 0,
+  gap: ByteCount = 0,
+  padding: ByteCount = 0,
 
   // If the numbers line up on the right, each is padded to this size.
-  width: Span? = none,
+  width: ByteCount? = none,
   last: Figure = Figure { is_negative: false, digits: 0, needed: 0, shown: 0 },
 
   // A new code takes the place of the oldest. Zero is known from the start.
@@ -136,7 +136,7 @@ pub fn Style.learn(edit self, field: Field, expected: Field) {
   if figure.shown != @places_shown(figure) { @fewest_shown = figure.shown }
   if field.padding != expected.padding {
     width = field.padding + figure.printed_size()
-    @width = if width == @padding + @last.printed_size() { Span.of(width) } else { none }
+    @width = if width == @padding + @last.printed_size() { ByteCount.of(width) } else { none }
   }
 
   if @scale.has_codes and @scale.units_of(figure) is some(units) and not @codes.has(units) {

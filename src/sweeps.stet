@@ -16,7 +16,7 @@ pub const doubt_levels = 32
 pub type Doubt = Int where 0 <= it < doubt_levels
 
 // One beam's distances in the last two sweeps that had it, and the error in predicting the latest.
-data Column { latest: Distance = unseen, earlier: Distance = unseen, error: Distance = 0 }
+data BeamHistory { latest: Distance = unseen, earlier: Distance = unseen, error: Distance = 0 }
 
 // A beam that was just passed, with its distance in this sweep and in the one before.
 data Passed { now: Distance, before: Distance }
@@ -31,7 +31,7 @@ pub data Forecast {
 pub type Heading = Int where it == 1 or it == -1
 
 pub type Sweeps {
-  columns: List<Column>,
+  histories: List<BeamHistory>,
   pub readonly index: BeamIndex = 0,
   pub readonly heading: Heading = 1,
 
@@ -42,13 +42,13 @@ pub type Sweeps {
   // Running averages of how wrong each guess has been, and how wrong their blend has.
   guess_errors: [Distance; guess_count] = [0; guess_count],
   error: Distance = 0,
-} where index < columns.size <= scanner.max_beams
+} where index < histories.size <= scanner.max_beams
 
 pub fn Sweeps.new(beam_count: BeamCount) -> Sweeps {
-  Sweeps { columns: List.filled(beam_count, Column {}) }
+  Sweeps { histories: List.filled(beam_count, BeamHistory {}) }
 }
 
-pub inline fn Sweeps.beam_count(self) -> BeamCount { @columns.size }
+pub inline fn Sweeps.beam_count(self) -> BeamCount { @histories.size }
 
 pub inline fn Sweeps.next_index(self) -> BeamIndex { index_after(@index, @heading, @beam_count()) }
 
@@ -98,13 +98,13 @@ pub fn Sweeps.move_to(edit self, index: BeamIndex) {
 // Makes several guesses, and blends them, trusting each by how well it has done lately. Some follow
 // steep or curved walls, and others average away the noise on a smooth one.
 pub fn Sweeps.forecast(self) -> Forecast {
-  column = @columns[@index]
-  before = or_if_unseen(column.latest, @trail[0].before)
-  earlier = or_if_unseen(column.earlier, before)
+  history = @histories[@index]
+  before = or_if_unseen(history.latest, @trail[0].before)
+  earlier = or_if_unseen(history.earlier, before)
   next_index = @next_index()
-  next = @columns[next_index]
+  next = @histories[next_index]
   ahead = or_if_unseen(next.latest, before)
-  further = or_if_unseen(@columns[index_after(next_index, @heading, @beam_count())].latest, ahead)
+  further = or_if_unseen(@histories[index_after(next_index, @heading, @beam_count())].latest, ahead)
 
   [a, b, c, d] = if @has_trail { @trail } else { [Passed { now: before, before }; trail_size] }
   change = a.now - a.before
@@ -118,7 +118,7 @@ pub fn Sweeps.forecast(self) -> Forecast {
     in_range(2 * before - earlier),
   ]
 
-  error = (2 * @error + column.error + next.error) / 4
+  error = (2 * @error + history.error + next.error) / 4
   Forecast { distance: @blend(guesses), doubt: doubt_of(error), before, guesses }
 }
 
@@ -166,7 +166,7 @@ pub fn Sweeps.learn(edit self, forecast: Forecast, distance: Distance) {
 }
 
 inline fn Sweeps.remember(edit self, distance: Distance, before: Distance, error: Distance) {
-  @columns[@index] = Column { latest: distance, earlier: @columns[@index].latest, error }
+  @histories[@index] = BeamHistory { latest: distance, earlier: @histories[@index].latest, error }
   passed = Passed { now: distance, before }
   @trail = if @has_trail { [passed, @trail[0], @trail[1], @trail[2]] } else { [passed; trail_size] }
   @has_trail = true

@@ -46,5 +46,5 @@ test "any beams and distances leave the memory the same size" (beams: List<(u8, 
     sweeps.learn(sweeps.forecast(), distance)
   }
 
-  expect sweeps.columns.size == 256
+  expect sweeps.histories.size == 256
 }

@@ -6,9 +6,9 @@ pub spec fn RowCoder.coded(self, clues: Clues, row: Row) -> Coded<RowCoder> {
 
   claim result.coder.row == row
 
-  shape = @coded_shape(shape_of(row))
-  cells = shape.coder.coded_cells(clues, row.cells, 0)
-  Coded { decisions: shape.decisions + cells.decisions, coder: cells.coder }
+  layout = @coded_layout(layout_of(row))
+  cells = layout.coder.coded_cells(clues, row.cells, 0)
+  Coded { decisions: layout.decisions + cells.decisions, coder: cells.coder }
 }
 
 pub spec fn RowCoder.with_scale(self, column: ColumnIndex, scale: Scale) -> RowCoder {
@@ -27,23 +27,27 @@ spec fn widened(columns: List<ColumnCoder>, count: ColumnCount) -> List<ColumnCo
   wider
 }
 
-spec fn RowCoder.reshaped(self, shape: Shape) -> RowCoder {
-  claim shape_of(result.row) == shape
+spec fn RowCoder.with_layout(self, layout: Layout) -> RowCoder {
+  claim layout_of(result.row) == layout
 
   var cells = @row.cells
-  cells.truncate(shape.size)
-  cells.grow_to(shape.size, none)
-  RowCoder { ..self, row: Row { lead: shape.lead, cells }, columns: widened(@columns, shape.size) }
+  cells.truncate(layout.size)
+  cells.grow_to(layout.size, none)
+  RowCoder {
+    ..self,
+    row: Row { lead: layout.lead, cells },
+    columns: widened(@columns, layout.size),
+  }
 }
 
-spec fn RowCoder.coded_shape(self, shape: Shape) -> Coded<RowCoder> {
+spec fn RowCoder.coded_layout(self, layout: Layout) -> Coded<RowCoder> {
   opaque
 
-  claim shape_of(result.coder.row) == shape
+  claim layout_of(result.coder.row) == layout
 
-  change = @shapes.coded(shape_of(@row).parts(), shape.parts())
-  coder = RowCoder { ..self, shapes: change.coder }
-  Coded { decisions: change.decisions, coder: coder.reshaped(shape) }
+  change = @layouts.coded(layout_of(@row).parts(), layout.parts())
+  coder = RowCoder { ..self, layouts: change.coder }
+  Coded { decisions: change.decisions, coder: coder.with_layout(layout) }
 }
 
 // The cells from this column on.

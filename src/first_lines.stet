@@ -8,7 +8,7 @@ spec fn line_feeds(text: [u8]) -> Int { text.count(byte => byte == '\n') }
 spec fn lines_in(text: [u8]) -> Int { line_feeds(text) + Int(not ends_a_line(text)) }
 spec fn ends_a_line(text: [u8]) -> Bool { text.size == 0 or text[text.size - 1] == '\n' }
 
-pub type Head {
+pub type FirstLines {
   lines_left: LineCount,
   asked: ProofOnly<LineCount>,
   seen: ProofOnly<List<u8>> = proof_only([]),
@@ -22,21 +22,21 @@ pub type Head {
   claim @kept.size <= @seen.size and @kept == @seen[..@kept.size]
   claim lines_in(@kept) == min(@asked, lines_in(@seen))
 
-pub fn Head.new(line_count: LineCount) -> Head {
+pub fn FirstLines.new(line_count: LineCount) -> FirstLines {
   claim result.asked == line_count and result.seen.size == 0
 
-  Head { lines_left: line_count, asked: proof_only(line_count) }
+  FirstLines { lines_left: line_count, asked: proof_only(line_count) }
 }
 
 // Whether the rest of the text can be left unread.
-pub fn Head.is_complete(self) -> Bool {
+pub fn FirstLines.is_complete(self) -> Bool {
   claim result == (line_feeds(@seen) >= @asked)
 
   @lines_left == 0
 }
 
 // Returns as much of the text's next piece as belongs to the first lines.
-pub fn Head.keep(edit self, piece: [u8]) -> [u8] {
+pub fn FirstLines.keep(edit self, piece: [u8]) -> [u8] {
   claim @seen == old @seen + piece and @kept == old @kept + result and @asked == old @asked
 
   (end, line_count) = end_of_lines(piece, @lines_left)
