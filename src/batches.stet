@@ -2,7 +2,7 @@
 
 import ./fields { FieldSet, Skip }
 import ./lines { Places, Point }
-import ./rows { Cell, Lead, Row, Splitter, max_columns }
+import ./rows { Cell, Lead, Row, RowSplitter, max_columns }
 
 // How much text is studied at once. It's some 700,000 points, or dozens of the finest sweeps.
 pub const batch_size = 1 << 24
@@ -27,9 +27,9 @@ pub type Line {
 }
 
 // The patterns and cells of a batch's lines. A pattern is kept once for each run that has it.
-data Parts { patterns: List<u8> = [], cells: List<Cell> = [] }
+data Pool { patterns: List<u8> = [], cells: List<Cell> = [] }
 
-spec fn Parts.holds(self, line: Line) -> Bool {
+spec fn Pool.holds(self, line: Line) -> Bool {
   line.pattern_start <= line.pattern_end <= @patterns.size
     and line.pattern_end - line.pattern_start <= lines.max_line_size
     and Int(line.cells_start) + line.cell_count <= @cells.size
@@ -42,16 +42,16 @@ spec fn lie_between(run: [Line], start: Int, end: Int) -> Bool {
     and every at in 1..run.size { run[at - 1].end <= run[at].end }
 }
 
-pub type Batch { text: [u8], lines: List<Line>, pub readonly points: List<Point>, parts: Parts }
+pub type Batch { text: [u8], lines: List<Line>, pub readonly points: List<Point>, pool: Pool }
   claim @lines.count(line => line.has_point) == @points.size
-  claim lie_between(@lines, 0, @text.size) and every line in @lines { @parts.holds(line) }
+  claim lie_between(@lines, 0, @text.size) and every line in @lines { @pool.holds(line) }
 
 // The fields in `as_text` stay text, even if they're numbers.
 pub fn Batch.new(text: [u8], places: Places, skip: Skip, as_text: FieldSet) -> Batch {
   require text.size <= batch_size
 
-  var split = List<Line>(), points = List<Point>(), parts = Parts {}
-  var splitter = Splitter.new(places, skip, as_text)
+  var split = List<Line>(), points = List<Point>(), pool = Pool {}
+  var splitter = RowSplitter.new(places, skip, as_text)
   var pattern = List<u8>(), row = Row {}, pattern_start = 0, start = 0
 
   // Lists that grow side by side leave holes in the heap.
@@ -60,33 +60,33 @@ pub fn Batch.new(text: [u8], places: Places, skip: Skip, as_text: FieldSet) -> B
   points.reserve(line_count)
   while start < text.size {
     invariant split.count(line => line.has_point) == points.size
-    invariant lie_between(split, 0, start) and every line in split { parts.holds(line) }
-    invariant pattern_start <= parts.patterns.size <= start <= text.size
-    invariant parts.cells.size <= max_columns * start
+    invariant lie_between(split, 0, start) and every line in split { pool.holds(line) }
+    invariant pattern_start <= pool.patterns.size <= start <= text.size
+    invariant pool.cells.size <= max_columns * start
 
     end = lines.line_end(text, start)
     found = splitter.split(text[start..end], edit pattern, edit row)
     if found is some(point) { points.push(point) }
-    if pattern != parts.patterns[pattern_start..] {
-      pattern_start = parts.patterns.size
-      parts.patterns.extend(pattern)
+    if pattern != pool.patterns[pattern_start..] {
+      pattern_start = pool.patterns.size
+      pool.patterns.extend(pattern)
     }
 
     split.push(Line {
       end: u32(end),
       pattern_start: u32(pattern_start),
-      pattern_end: u32(parts.patterns.size),
-      cells_start: u32(parts.cells.size),
+      pattern_end: u32(pool.patterns.size),
+      cells_start: u32(pool.cells.size),
       cell_count: u8(row.cells.size),
       lead: row.lead,
       has_point: found is not none,
     })
 
-    parts.cells.extend(row.cells)
+    pool.cells.extend(row.cells)
     start = end
   }
 
-  Batch { text, lines: split, points, parts }
+  Batch { text, lines: split, points, pool }
 }
 
 // Some of a batch's lines, one after another, and the points that they have.
@@ -96,11 +96,11 @@ pub type Stretch {
   pub readonly end: Size,
   pub readonly lines: [Line],
   pub readonly points: [Point],
-  parts: read Parts,
+  pool: read Pool,
 }
   claim @start <= @end <= @batch_text.size
   claim @lines.count(line => line.has_point) == @points.size
-  claim lie_between(@lines, @start, @end) and every line in @lines { @parts.holds(line) }
+  claim lie_between(@lines, @start, @end) and every line in @lines { @pool.holds(line) }
 
 pub fn Batch.whole(self) -> Stretch {
   Stretch {
@@ -109,7 +109,7 @@ pub fn Batch.whole(self) -> Stretch {
     end: @text.size,
     lines: @lines,
     points: @points,
-    parts: @parts,
+    pool: @pool,
   }
 }
 
@@ -143,14 +143,14 @@ fn Stretch.line_of(self, point_at: Size) -> Size {
 }
 
 // Whether any line of the whole batch has cells.
-pub fn Stretch.may_have_cells(self) -> Bool { not @parts.cells.is_empty() }
+pub fn Stretch.may_have_cells(self) -> Bool { not @pool.cells.is_empty() }
 
 pub inline fn Stretch.pattern_of(self, line: Line) -> [u8] {
-  @parts.patterns[line.pattern_start..line.pattern_end]
+  @pool.patterns[line.pattern_start..line.pattern_end]
 }
 
 pub inline fn Stretch.cells_of(self, line: Line) -> [Cell] {
-  @parts.cells[line.cells_start..Int(line.cells_start) + line.cell_count]
+  @pool.cells[line.cells_start..Int(line.cells_start) + line.cell_count]
 }
 
 // Sets `row` to the line's, so that one row's memory serves for all of them.

@@ -11,10 +11,10 @@ import ./figures { Digits, Figure, ShownPlaces }
 import ./frames { Damage }
 import ./number_coder { NumberCoder }
 import ./range_coder { Coded, Decoder, Encoder, Odds }
-import ./rows { Cell, Field, ByteCount }
+import ./rows { ByteCount, Cell, Field }
 import ./scanner { BeamCount }
 import ./styles { Level, Scale, Style }
-import ./trends { Clue, Forecast, Place, Trend, doubt_levels }
+import ./trends { BeamIndexes, Clue, Forecast, Trend, doubt_levels }
 
 const part_count = 6
 
@@ -42,9 +42,9 @@ pub fn ColumnCoder.set_scale(edit self, scale: Scale, beam_count: BeamCount?) {
   @style = Style.new(scale)
 }
 
-// `beside` is this column's cell in the last hit, for a point that has no place of its own.
-pub inline fn ColumnCoder.clue(self, place: Place?, beside: Cell) -> Clue {
-  if place is some(known) { return :beam(known) }
+// `beside` is this column's cell in the last hit, for a point that has no beam of its own.
+pub inline fn ColumnCoder.clue(self, indexes: BeamIndexes?, beside: Cell) -> Clue {
+  if indexes is some(known) { return :beam(known) }
   if beside is some(field) and @style.level_of(field.figure) is some(level) {
     return :beside(level)
   }

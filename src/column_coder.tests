@@ -26,8 +26,8 @@ test "a number costs little more than its noise, however it's written" {
     text = if spelling == "dropped" { copy fixed.without_trailing_zeros() } else { fixed }
     padding = if spelling == "padded" { 8 - text.size } else { 1 }
     figure = figures.read_figure(text) else panic("{text} is a number")
-    place = Place { index: at % 256, next: (at + 1) % 256 }
-    (Clue.beam(place), some(Field { gap: 0, padding: u16(padding), figure }))
+    indexes = BeamIndexes { index: at % 256, next: (at + 1) % 256 }
+    (Clue.beam(indexes), some(Field { gap: 0, padding: u16(padding), figure }))
   })
 
   // The noise has 4.05 bits, or 4,050 bytes.

@@ -12,7 +12,7 @@ import ./range_coder { Coded, Decoder, Encoder, Odds }
 import ./scanner { Beam, BeamIndex, Course, Distance, Guess, Head, Ray, Scanner, unit }
 import ./scanner { beams_between, index_after, near_beams }
 import ./sweeps { Sweeps, doubt_levels }
-import ./trends { Place }
+import ./trends { BeamIndexes }
 
 const lean_levels = 16
 const slope_levels = 8
@@ -46,7 +46,9 @@ pub fn HitCoder.new(device: Scanner) -> HitCoder {
 pub fn HitCoder.scanner(self) -> Scanner { @head.scanner }
 
 // Where the last hit was.
-pub fn HitCoder.place(self) -> Place { Place { index: @sweeps.index, next: @sweeps.next_index() } }
+pub fn HitCoder.beam_indexes(self) -> BeamIndexes {
+  BeamIndexes { index: @sweeps.index, next: @sweeps.next_index() }
+}
 
 pub fn HitCoder.put(edit self, edit encoder: Encoder, beam: Beam, point: Point) {
   proved require @scanner().can_hit(beam, point)

@@ -54,9 +54,9 @@ inline fn read_coordinates(line: [u8]) -> [Located; 3]? {
   [x, y, z]
 }
 
-// Returns the fewest places that suit 99% of a sample of the text's points, so that one odd line
-// can't make all the others dearer.
-pub fn usual_places(text: [u8], skip: fields.Skip = 0) -> Places {
+// Returns the unit's places: the fewest that suit 99% of a sample of the text's points, so that one
+// odd line can't make all the others dearer.
+pub fn unit_places(text: [u8], skip: fields.Skip = 0) -> Places {
   var counts = [0; max_places + 1], start = 0
   for at in spread(text.size, 2048) {
     if at > start { start = line_end(text, at - 1) }
@@ -79,17 +79,17 @@ pub fn usual_places(text: [u8], skip: fields.Skip = 0) -> Places {
   max_places
 }
 
-pub type Splitter {
+pub type PointSplitter {
   pub readonly places: Places,
   // The letters last used. They're kept while they still fit, so that the pattern seldom changes
   // even in a file that drops trailing zeros.
   fewest_shown: [ShownPlaces; 3] = [0; 3],
 }
 
-pub fn Splitter.new(places: Places) -> Splitter { Splitter { places } }
+pub fn PointSplitter.new(places: Places) -> PointSplitter { PointSplitter { places } }
 
 // Returns the line's point, if it has one, and sets `pattern`, which is never longer than the line.
-pub inline fn Splitter.split(edit self, line: [u8], edit pattern: List<u8>) -> Point? {
+pub inline fn PointSplitter.split(edit self, line: [u8], edit pattern: List<u8>) -> Point? {
   // Joining undoes splitting.
   claim if result is some(point) {
     joined(pattern, point, @places) == line and letters_in(pattern) >= 3
@@ -137,7 +137,7 @@ pub inline fn Splitter.split(edit self, line: [u8], edit pattern: List<u8>) -> P
   none
 }
 
-fn Splitter.point_of(self, written: [Located; 3]) -> Point? {
+fn PointSplitter.point_of(self, written: [Located; 3]) -> Point? {
   claim if result is some(point) {
     every axis in 0..3 { written[axis].figure.has_value(point[axis], @places) }
   }

@@ -1,5 +1,5 @@
 fn split_one(line: Str, places: Places) -> (Point?, Text) {
-  var splitter = Splitter.new(places), pattern = List<u8>()
+  var splitter = PointSplitter.new(places), pattern = List<u8>()
   point = splitter.split(line, edit pattern)
   (point, pattern.utf8_lossy())
 }
@@ -21,7 +21,7 @@ test "a number that couldn't be printed the same way again isn't a coordinate" {
 }
 
 test "the pattern settles, whether trailing zeros are kept or dropped" {
-  var splitter = Splitter.new(3), pattern = List<u8>()
+  var splitter = PointSplitter.new(3), pattern = List<u8>()
   for line in ["1.200 1.5 2", "1.234 1.234 1.234", "1.000 1.25 1.5", "0.010 3.0 3"] {
     _ = splitter.split(line, edit pattern)
   }
@@ -31,22 +31,22 @@ test "the pattern settles, whether trailing zeros are kept or dropped" {
   expect pattern == "d b a".bytes
 }
 
-test "the usual places ignore a rare line, and zeros that every number ends with" {
-  expect usual_places("") == 0
-  expect usual_places("0.123456 peg 1.5 2.25 3\n", 2) == 2
-  expect usual_places("1.50 2.25 3.00\n1.123 0 0\n") == 3
-  expect usual_places("1.123456 0 0\n" + "1.2500 2.5000 3.0000\n".repeat(200)) == 2
-  expect usual_places("0 0 0\n".repeat(5000) + "1.25 2.5 3\n".repeat(5000)) == 2
+test "the unit's places ignore a rare line, and zeros that every number ends with" {
+  expect unit_places("") == 0
+  expect unit_places("0.123456 peg 1.5 2.25 3\n", 2) == 2
+  expect unit_places("1.50 2.25 3.00\n1.123 0 0\n") == 3
+  expect unit_places("1.123456 0 0\n" + "1.2500 2.5000 3.0000\n".repeat(200)) == 2
+  expect unit_places("0 0 0\n".repeat(5000) + "1.25 2.5 3\n".repeat(5000)) == 2
 }
 
 // The lines have one width, so a sample could fall in step with the sweeps. These counts of sweeps
 // put 2,048 evenly spaced lines one sweep apart, or nearly.
-test "one odd line in each sweep has no say in the usual places, wherever it is" {
+test "one odd line in each sweep has no say in the unit's places, wherever it is" {
   (usual, odd) = ("1.250 0 0\n", each("0.000 0 0\n", "1.125 0 0\n"))
   beams = each(200, 250, 256)
   before = each(0, 1, beams - 1)
   sweep = usual.repeat(before) + odd + usual.repeat(beams - 1 - before)
-  expect usual_places(sweep.repeat(each(0..8) * 4 + 2024)) == 2
+  expect unit_places(sweep.repeat(each(0..8) * 4 + 2024)) == 2
 }
 
 test "a long line is cut into pieces" {
@@ -76,7 +76,7 @@ fn Written.text(self) -> Text {
 }
 
 test "joining undoes splitting" (written: List<[Written; 3]>, places: Places) {
-  var splitter = Splitter.new(places), pattern = List<u8>()
+  var splitter = PointSplitter.new(places), pattern = List<u8>()
   for numbers in written {
     line = numbers.map(number => number.text()).join("")
     if splitter.split(line, edit pattern) is some(point) {
@@ -91,7 +91,7 @@ test "joining undoes splitting" (written: List<[Written; 3]>, places: Places) {
 
 test "any point is read back from its text" (point: Point, places: Places, fewest: ShownPlaces) {
   letter = u8(fewest) + 'a'
-  var line = List<u8>(), splitter = Splitter.new(places), pattern = List<u8>()
+  var line = List<u8>(), splitter = PointSplitter.new(places), pattern = List<u8>()
   join([letter, ' ', letter, ' ', letter], point, places, edit line)
   expect splitter.split(line, edit pattern) == point
 }

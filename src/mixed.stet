@@ -7,7 +7,7 @@
 import ./fields { FieldSet, Skip, field_end, separators, without_line_end }
 import ./figures
 import ./lines { Places }
-import ./rows { Row, Splitter }
+import ./rows { Row, RowSplitter }
 import ./sampling { spread }
 
 // A sample has a few sweeps' worth of lines, and is a 32nd of a batch.
@@ -45,7 +45,7 @@ fn sample_of(text: [u8]) -> SampleLines {
 
 // Returns the further fields that often change between a number and text, from point to point.
 fn fields_in(sample: [u8], places: Places, skip: Skip) -> FieldSet {
-  var splitter = Splitter.new(places, skip), pattern = List<u8>(), row = Row {}
+  var splitter = RowSplitter.new(places, skip), pattern = List<u8>(), row = Row {}
   var was_number: [Bool?; fields.set_size] = [none; fields.set_size]
   var changes = [0; fields.set_size], start = 0
   while start < sample.size {

@@ -40,7 +40,7 @@ pub fn Packer.finish(take self) -> List<u8> { @writer.finish() }
 fn Packer.encode(edit self, text: [u8]) -> List<u8> {
   require text.size <= batch_size
 
-  places = lines.usual_places(text, @skip)
+  places = lines.unit_places(text, @skip)
   @writer.put_places(places)
   var as_text: FieldSet = 0
   if mixed.candidates_in(text, places, @skip) is some(candidates) {

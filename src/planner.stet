@@ -234,12 +234,12 @@ fn try_tracker(take tracker: Tracker?, points: [Point]) -> Trial {
 
     if edit tracker is some(follower) {
       expected = follower.next_beam()
-      if follower.place(points[at..]) is some(placed) {
-        beams[at] = placed.beam
-        jump = Int(placed.beam != expected)
+      if follower.assign(points[at..]) is some(hit) {
+        beams[at] = hit.beam
+        jump = Int(hit.beam != expected)
         hits += 1
         jumps += jump
-        penalty += correction_penalty(placed.excess) + jump_penalty * jump
+        penalty += correction_penalty(hit.excess) + jump_penalty * jump
         continue
       }
     }

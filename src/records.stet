@@ -353,7 +353,9 @@ inline fn RecordCoder.get_row(edit self, edit decoder: Decoder, kind: Kind) fail
   }
 }
 
-inline fn hit_clues(hits: HitCoder?) -> Clues { Clues { place: hits.map(coder => coder.place()) } }
+inline fn hit_clues(hits: HitCoder?) -> Clues {
+  Clues { indexes: hits.map(coder => coder.beam_indexes()) }
+}
 
 inline fn plain_clues(hit_rows: RowCoder) -> Clues { Clues { last_hit: hit_rows.row.cells } }
 

@@ -6,15 +6,15 @@ import ./change_coder { ChangeCoder, Part }
 import ./column_coder { ColumnCoder }
 import ./frames { Damage }
 import ./range_coder { Coded, Decoder, Encoder }
-import ./rows { Cell, ColumnCount, Lead, LeadCells, Row, ByteCount, max_columns }
+import ./rows { ByteCount, Cell, ColumnCount, Lead, LeadCells, Row, max_columns }
 import ./scanner { BeamCount }
 import ./styles { Scale }
-import ./trends { Clue, Place }
+import ./trends { BeamIndexes, Clue }
 
 pub type ColumnIndex = Int where 0 <= it < max_columns
 
-// A hit has a place. Any other point has the cells of the last hit to go by.
-pub data Clues { place: Place? = none, last_hit: [Cell] = [] }
+// A hit has its beam's index. Any other point has the cells of the last hit to go by.
+pub data Clues { indexes: BeamIndexes? = none, last_hit: [Cell] = [] }
 
 data Layout { lead: Lead, size: ColumnCount }
 
@@ -142,7 +142,7 @@ fn RowCoder.get_cells(edit self, edit decoder: Decoder, clues: Clues) fails Dama
 }
 
 inline fn Clues.for_column(self, column: ColumnCoder, at: Int) -> Clue {
-  column.clue(@place, @last_hit.get(at) else none)
+  column.clue(@indexes, @last_hit.get(at) else none)
 }
 
 inline fn layout_of(row: Row) -> Layout { Layout { lead: row.lead, size: row.cells.size } }

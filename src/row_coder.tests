@@ -2,16 +2,16 @@ import ./figures { Digits, Figure }
 import ./rows { Field }
 
 // Returns the size in bytes.
-fn expect_round_trip(written: [(Place?, Row)]) -> Size {
+fn expect_round_trip(written: [(BeamIndexes?, Row)]) -> Size {
   var encoder = Encoder.new(), writing = RowCoder.new(256), reading = RowCoder.new(256)
   writing.set_scale(1, Scale { places: 2 })
-  for (place, row) in written { writing.put(edit encoder, Clues { place }, row) }
+  for (indexes, row) in written { writing.put(edit encoder, Clues { indexes }, row) }
   coded = encoder.finish()
 
   var decoder = Decoder.new(coded)
   reading.set_scale(1, Scale { places: 2 })
-  for (place, row) in written {
-    reading.advance(edit decoder, Clues { place })
+  for (indexes, row) in written {
+    reading.advance(edit decoder, Clues { indexes })
     expect reading.row == row
   }
 
@@ -23,12 +23,12 @@ fn whole_number(digits: Digits) -> Cell {
   Field { gap: 0, padding: 1, figure: Figure { is_negative: false, digits, needed: 0, shown: 0 } }
 }
 
-test "rows come back, whatever their layouts" (written: List<(Place?, Row)>) {
+test "rows come back, whatever their layouts" (written: List<(BeamIndexes?, Row)>) {
   _ = expect_round_trip(written)
 }
 
 test "a count, a constant and a name cost almost nothing" {
-  written: List<(Place?, Row)> = List.filled_by(10_000, at => {
+  written: List<(BeamIndexes?, Row)> = List.filled_by(10_000, at => {
     (none, Row { lead: Lead { cells: 1 }, cells: [whole_number(at), none, whole_number(255)] })
   })
 

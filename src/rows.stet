@@ -34,17 +34,22 @@ pub data Row { lead: Lead = Lead {}, cells: Cells = [] }
 
 pub fn Row.is_bare(self) -> Bool { @lead == Lead {} and @cells.is_empty() }
 
-pub type Splitter { points: lines.Splitter, skip: Skip, as_text: FieldSet, from_x: List<u8> = [] }
-
-// The fields in `as_text` stay text, even if they're numbers.
-pub fn Splitter.new(places: Places, skip: Skip, as_text: FieldSet = 0) -> Splitter {
-  Splitter { points: lines.Splitter.new(places), skip, as_text }
+pub type RowSplitter {
+  points: lines.PointSplitter,
+  skip: Skip,
+  as_text: FieldSet,
+  from_x: List<u8> = [],
 }
 
-pub fn Splitter.places(self) -> Places { @points.places }
+// The fields in `as_text` stay text, even if they're numbers.
+pub fn RowSplitter.new(places: Places, skip: Skip, as_text: FieldSet = 0) -> RowSplitter {
+  RowSplitter { points: lines.PointSplitter.new(places), skip, as_text }
+}
+
+pub fn RowSplitter.places(self) -> Places { @points.places }
 
 // Returns the line's point, if it has one, and sets `pattern` and `row`.
-pub inline fn Splitter.split(
+pub inline fn RowSplitter.split(
   edit self,
   line: [u8],
   edit pattern: List<u8>,
@@ -177,7 +182,7 @@ fn drop_last_names(edit cells: Cells, keep: ColumnCount) {
 }
 
 // Appends the line that was split into this pattern, point and row. Returns false if the row has a
-// place that's past the end of the pattern.
+// position that's past the end of the pattern.
 pub fn join(pattern: [u8], point: Point, places: Places, row: Row, edit output: List<u8>) -> Bool {
   claim result == row.fits(pattern)
   claim if result { output == old output + joined(pattern, point, places, row) }

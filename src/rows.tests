@@ -1,6 +1,6 @@
 // Returns the pattern, and each cell's number or else "text". It checks that the line comes back.
 fn split_one(line: Str, skip: Skip = 0, as_text: FieldSet = 0) -> (Text, Text)? {
-  var splitter = Splitter.new(3, skip, as_text)
+  var splitter = RowSplitter.new(3, skip, as_text)
   var pattern = List<u8>()
   var row = Row {}
   var output = List<u8>()

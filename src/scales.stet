@@ -34,7 +34,7 @@ pub fn sample_from(numbers: [Figure]) -> Sample {
 }
 
 pub fn choose(current: Scale?, sample: Sample) -> Scale {
-  plain = Scale { places: usual_places(sample) }
+  plain = Scale { places: column_places(sample) }
   var values = sample.filter_map(figure => plain.units_of(figure))
   values.sort()
   values.dedup()
@@ -167,7 +167,7 @@ fn gaps_like(gaps: [F64], gap: F64) -> [F64] {
 
 // Returns the fewest places that suit 95% of the sample. Each further place is paid for by all of
 // the numbers, and one that's missing only by those that need it.
-fn usual_places(sample: Sample) -> ShownPlaces {
+fn column_places(sample: Sample) -> ShownPlaces {
   for places in 0..max_shown_places {
     if 20 * sample.count(figure => figure.needed > places) <= sample.size { return u8(places) }
   }

@@ -8,13 +8,13 @@ import ./range_coder { Coded, Decision, Decoder, Encoder, even_decision }
 import ./scanner { BeamCount, Position, Scanner }
 
 // The origin, and then each axis.
-type Placing = [Number; 12]
+type PoseNumbers = [Number; 12]
 
 pub fn put(edit numbers: NumberCoder, edit encoder: Encoder, device: Scanner) {
   spec whole = coded(old numbers, device)
   claim encoder.decisions == old encoder.decisions + whole.decisions and numbers == whole.coder
 
-  put_placing(edit numbers, edit encoder, placing_of(device))
+  put_pose(edit numbers, edit encoder, pose_of(device))
   put_aiming(edit encoder, aiming_of(device))
   numbers.put(edit encoder, device.beam_count)
 }
@@ -29,12 +29,12 @@ pub fn get(edit numbers: NumberCoder, edit decoder: Decoder) -> Scanner? {
     }
   }
 
-  placing = get_placing(edit numbers, edit decoder)
+  pose = get_pose(edit numbers, edit decoder)
   aiming = get_aiming(edit decoder)
-  assemble(placing, aiming, numbers.get(edit decoder))
+  assemble(pose, aiming, numbers.get(edit decoder))
 }
 
-fn placing_of(device: Scanner) -> Placing {
+fn pose_of(device: Scanner) -> PoseNumbers {
   [x, y, z] = device.origin
   [ahead, left, up] = device.axes
   [x, y, z, ahead[0], ahead[1], ahead[2], left[0], left[1], left[2], up[0], up[1], up[2]]
@@ -50,11 +50,11 @@ fn aiming_of(device: Scanner) -> Aiming {
   }
 }
 
-fn assemble(placing: Placing, aiming: Aiming, beam_count: Number) -> Scanner? {
+fn assemble(pose: PoseNumbers, aiming: Aiming, beam_count: Number) -> Scanner? {
   [first_sweep, sweep_step, first_beam, beam_step] = aiming.angles
   Scanner {
-    origin: [try Position.of(placing[0]), try Position.of(placing[1]), try Position.of(placing[2])],
-    axes: [try axis_at(placing, 3), try axis_at(placing, 6), try axis_at(placing, 9)],
+    origin: [try Position.of(pose[0]), try Position.of(pose[1]), try Position.of(pose[2])],
+    axes: [try axis_at(pose, 3), try axis_at(pose, 6), try axis_at(pose, 9)],
     shape: if aiming.is_cone { :cone } else { :fan },
     first_sweep,
     sweep_step,
@@ -64,16 +64,16 @@ fn assemble(placing: Placing, aiming: Aiming, beam_count: Number) -> Scanner? {
   }
 }
 
-fn axis_at(placing: Placing, at: Int) -> [Ratio; 3]? {
-  [try Ratio.of(placing[at]), try Ratio.of(placing[at + 1]), try Ratio.of(placing[at + 2])]
+fn axis_at(pose: PoseNumbers, at: Int) -> [Ratio; 3]? {
+  [try Ratio.of(pose[at]), try Ratio.of(pose[at + 1]), try Ratio.of(pose[at + 2])]
 }
 
-fn put_placing(edit numbers: NumberCoder, edit encoder: Encoder, placing: Placing) {
-  spec whole = coded_placing(old numbers, placing, 0)
+fn put_pose(edit numbers: NumberCoder, edit encoder: Encoder, pose: PoseNumbers) {
+  spec whole = coded_pose(old numbers, pose, 0)
   claim encoder.decisions == old encoder.decisions + whole.decisions and numbers == whole.coder
 
-  for at, number in placing {
-    spec rest = coded_placing(numbers, placing, at)
+  for at, number in pose {
+    spec rest = coded_pose(numbers, pose, at)
 
     invariant encoder.decisions + rest.decisions == old encoder.decisions + whole.decisions
 
@@ -81,9 +81,9 @@ fn put_placing(edit numbers: NumberCoder, edit encoder: Encoder, placing: Placin
   }
 }
 
-fn get_placing(edit numbers: NumberCoder, edit decoder: Decoder) -> Placing {
-  claim every written: Placing {
-    spec whole = coded_placing(old numbers, written, 0)
+fn get_pose(edit numbers: NumberCoder, edit decoder: Decoder) -> PoseNumbers {
+  claim every written: PoseNumbers {
+    spec whole = coded_pose(old numbers, written, 0)
     if (old decoder).expects(whole.decisions) {
       result == written
         and numbers == whole.coder
@@ -91,22 +91,22 @@ fn get_placing(edit numbers: NumberCoder, edit decoder: Decoder) -> Placing {
     }
   }
 
-  var placing: Placing = [0; 12]
-  for at in 0..placing.size {
-    invariant every written: Placing {
-      spec whole = coded_placing(old numbers, written, 0)
+  var pose: PoseNumbers = [0; 12]
+  for at in 0..pose.size {
+    invariant every written: PoseNumbers {
+      spec whole = coded_pose(old numbers, written, 0)
       if (old decoder).expects(whole.decisions) {
-        spec rest = coded_placing(numbers, written, at)
-        (every done in 0..at { placing[done] == written[done] })
+        spec rest = coded_pose(numbers, written, at)
+        (every done in 0..at { pose[done] == written[done] })
           and rest.coder == whole.coder
           and decoder.is_partway(rest.decisions, whole.decisions, old decoder)
       }
     }
 
-    placing[at] = numbers.get(edit decoder)
+    pose[at] = numbers.get(edit decoder)
   }
 
-  placing
+  pose
 }
 
 fn put_aiming(edit encoder: Encoder, aiming: Aiming) {

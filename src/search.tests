@@ -15,7 +15,7 @@ fn snug_share(points: [Point]) -> F64 {
   var follower = Tracker.new(found.grid, found.jitter, found.reach) else return 0.0
   var snug = 0
   for at in 0..points.size {
-    if follower.place(points[at..]) is some(placed) and follower.is_snug(placed) { snug += 1 }
+    if follower.assign(points[at..]) is some(hit) and follower.is_snug(hit) { snug += 1 }
   }
 
   F64(snug) / F64(points.size)

@@ -4,7 +4,7 @@
 
 import ./figures { Digits, Figure, ShownPlaces }
 import ./lines { Coordinate, max_coordinate }
-import ./rows { Field, ByteCount }
+import ./rows { ByteCount, Field }
 
 pub type Level = Coordinate
 

@@ -10,7 +10,8 @@ import ./sweeps { Heading }
 // How many of the following points may confirm a jump.
 const witnesses = 4
 
-pub data Placement {
+// A point's beam, and how well it fits.
+pub data Hit {
   beam: Beam,
   distance: Distance,
   excess: Int,  // As in `Ray.excess`.
@@ -65,20 +66,18 @@ inline fn Tracker.beam_after(self, beam: Beam) -> Beam {
   Beam { ..beam, index: index_after(beam.index, @heading, @head.scanner.beam_count) }
 }
 
-pub fn Tracker.is_snug(self, placement: Placement) -> Bool {
-  placement.excess <= unit / 16 + 3 * @wander
-}
+pub fn Tracker.is_snug(self, hit: Hit) -> Bool { hit.excess <= unit / 16 + 3 * @wander }
 
-// Places the first of the points, or returns none if it should be stored plainly.
-pub fn Tracker.place(edit self, points: [Point]) -> Placement? {
+// Gives the first of the points a beam, or returns none if it should be stored plainly.
+pub fn Tracker.assign(edit self, points: [Point]) -> Hit? {
   require points.size > 0
-  claim if result is some(placed) { placed.excess <= @tolerance(placed.distance) }
+  claim if result is some(hit) { hit.excess <= @tolerance(hit.distance) }
 
-  // A point that's far from every beam is never placed.
-  claim if result is some(placed) { is_near(@scanner(), placed.beam, points[0]) }
+  // A point that's far from every beam is never given one.
+  claim if result is some(hit) { is_near(@scanner(), hit.beam, points[0]) }
   claim @scanner() == (old self).scanner()
 
-  // A point that isn't placed has no say in where the next is looked for.
+  // A point that's given no beam has no say in where the next is looked for.
   claim if result is none { @last == old @last and @heading == old @heading }
 
   found = try @find(@last, points[0])
@@ -111,8 +110,8 @@ fn Tracker.are_neighbors(self, a: Beam, b: Beam) -> Bool {
 
 // Near the axis, sweeps are closer together than rounding can tell. So this takes the first beam
 // that fits snugly, trying the cheapest to code first, and not just the closest.
-fn Tracker.find(edit self, from: Beam, point: Point) -> Placement? {
-  claim if result is some(placed) { @accepts(placed, point) }
+fn Tracker.find(edit self, from: Beam, point: Point) -> Hit? {
+  claim if result is some(hit) { @accepts(hit, point) }
   claim @head.scanner == old @head.scanner
 
   if @try_beam(@beam_after(from), point) is some(next) and @is_snug(next) { return next }
@@ -120,12 +119,12 @@ fn Tracker.find(edit self, from: Beam, point: Point) -> Placement? {
   count = @head.scanner.beam_count
   bearing = @grid.pose.bearing(vector_of(point), @grid.sweep_angle(F64(from.sweep)))
   index = index_after(0, try @grid.beams_to(bearing.beam).round().to_int(0, count), count)
-  var best: Placement? = none
+  var best: Hit? = none
   for step in [0, 1, -1] {
     sweep = i32.of(Int(from.sweep) + step) else continue
-    placement = @try_beam(Beam { sweep, index }, point) else continue
-    if @is_snug(placement) { return placement }
-    if placement.excess < (best?.excess else Int.max_value()) { best = placement }
+    hit = @try_beam(Beam { sweep, index }, point) else continue
+    if @is_snug(hit) { return hit }
+    if hit.excess < (best?.excess else Int.max_value()) { best = hit }
   }
 
   if best is not none { return best }
@@ -133,13 +132,13 @@ fn Tracker.find(edit self, from: Beam, point: Point) -> Placement? {
   @try_beam(Beam { sweep, index }, point)
 }
 
-spec fn Tracker.accepts(self, placed: Placement, point: Point) -> Bool {
-  placed.excess <= @tolerance(placed.distance) and is_near(@scanner(), placed.beam, point)
+spec fn Tracker.accepts(self, hit: Hit, point: Point) -> Bool {
+  hit.excess <= @tolerance(hit.distance) and is_near(@scanner(), hit.beam, point)
 }
 
-inline fn Tracker.try_beam(edit self, beam: Beam, point: Point) -> Placement? {
+inline fn Tracker.try_beam(edit self, beam: Beam, point: Point) -> Hit? {
   proved require beam.index < @head.scanner.beam_count
-  claim if result is some(placed) { @accepts(placed, point) }
+  claim if result is some(hit) { @accepts(hit, point) }
   claim @head.scanner == old @head.scanner
 
   ray = try @head.ray(beam)
@@ -148,5 +147,5 @@ inline fn Tracker.try_beam(edit self, beam: Beam, point: Point) -> Placement? {
 
   // Some programs write the origin for a missed beam. It's on every beam, but it isn't a hit.
   if excess > @tolerance(distance) or distance < 4 * unit + 6 * @wander { return none }
-  Placement { beam, distance, excess }
+  Hit { beam, distance, excess }
 }

@@ -3,7 +3,7 @@ import ./tunnel { Rig, true_grid }
 
 fn beams_of(rig: Rig, points: [Point]) -> List<Beam?> {
   var follower = Tracker.new(true_grid(rig), rig.jitter, 3000.0) else panic("the rig is in range")
-  List.filled_by(points.size, at => follower.place(points[at..])?.beam)
+  List.filled_by(points.size, at => follower.assign(points[at..])?.beam)
 }
 
 test "every point is given the beam that measured it" {

@@ -17,11 +17,11 @@ type Cost = Int where 0 <= it <= 64 * bit
 type Change = Int where -2 * max_coordinate <= it <= 2 * max_coordinate
 
 // A hit's beam, and the one that would come next.
-pub data Place { index: BeamIndex, next: BeamIndex }
+pub data BeamIndexes { index: BeamIndex, next: BeamIndex }
 
 // What's known of a point, apart from the levels before it in its column.
 pub type Clue =
-  | beam(Place)
+  | beam(BeamIndexes)
   | beside(Level)  // It has no beam, and the last point that had one had this level.
   | nothing
 
@@ -64,7 +64,7 @@ pub fn Trend.forecast(self, clue: Clue) -> Forecast {
   var before = @last, ahead = @last, beams = 1
   var last = @last, earlier = @earlier, behind = @behind
   match clue {
-    :beam(Place { index, next }) => if max(index, next) < @sweep.size {
+    :beam(BeamIndexes { index, next }) => if max(index, next) < @sweep.size {
       before = @sweep[index]
       ahead = @sweep[next]
       if (index - @index).abs() <= near_beams {
@@ -117,7 +117,7 @@ pub fn Trend.learn(edit self, clue: Clue, forecast: Forecast, level: Level) {
   @earlier = @last
   @last = level
   @behind = forecast.before
-  if clue is :beam(Place { index, .. }) and index < @sweep.size {
+  if clue is :beam(BeamIndexes { index, .. }) and index < @sweep.size {
     @sweep[index] = level
     @index = index
   }

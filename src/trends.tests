@@ -11,7 +11,7 @@ fn errors_of(level_of: fn(Int, Int, Int) -> Level) -> List<Int> {
     for index in 0..beam_count {
       if (index + 5 * sweep) % 17 == 0 { continue }
 
-      clue = Clue.beam(Place { index, next: (index + 1) % beam_count })
+      clue = Clue.beam(BeamIndexes { index, next: (index + 1) % beam_count })
       forecast = trend.forecast(clue)
       level = level_of(sweep, index, count)
       errors.push((level - forecast.level).abs())

@@ -41,7 +41,7 @@ spec fn has_room(cells: [Cell]) -> Bool {
   numbers <= max_numbers and cells.size - numbers <= max_names
 }
 
-// Whether each of the row's places is inside the pattern.
+// Whether each of the row's positions is inside the pattern.
 pub spec fn Row.fits(self, pattern: [u8]) -> Bool {
   @lead.bytes <= pattern.size
     and @lead.cells <= @cells.size

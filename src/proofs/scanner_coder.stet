@@ -4,22 +4,22 @@ part of scanner_coder
 pub spec fn coded(numbers: NumberCoder, device: Scanner) -> Coded<NumberCoder> {
   opaque
 
-  placed = coded_placing(numbers, placing_of(device), 0)
-  counted = placed.coder.coded(device.beam_count)
+  posed = coded_pose(numbers, pose_of(device), 0)
+  counted = posed.coder.coded(device.beam_count)
   Coded {
-    decisions: placed.decisions + coded_aiming(aiming_of(device)) + counted.decisions,
+    decisions: posed.decisions + coded_aiming(aiming_of(device)) + counted.decisions,
     coder: counted.coder,
   }
 }
 
 // The numbers from `at` on.
-spec fn coded_placing(numbers: NumberCoder, placing: Placing, at: Int) -> Coded<NumberCoder> {
-  decreases placing.size - at
+spec fn coded_pose(numbers: NumberCoder, pose: PoseNumbers, at: Int) -> Coded<NumberCoder> {
+  decreases pose.size - at
 
-  if not 0 <= at < placing.size { return Coded { decisions: [], coder: numbers } }
+  if not 0 <= at < pose.size { return Coded { decisions: [], coder: numbers } }
 
-  first = numbers.coded(placing[at])
-  rest = coded_placing(first.coder, placing, at + 1)
+  first = numbers.coded(pose[at])
+  rest = coded_pose(first.coder, pose, at + 1)
   Coded { decisions: first.decisions + rest.decisions, coder: rest.coder }
 }
 
