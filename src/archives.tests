@@ -1,8 +1,9 @@
-// Helpers for tests that pack or unpack a whole archive in memory.
+// Helpers for tests that pack, forge or unpack a whole archive in memory.
 
+import crc
 import ./batches
 import ./fields
-import ./frames
+import ./frames { Frame }
 import ./pack
 import ./unpack
 
@@ -20,6 +21,23 @@ pub fn pack_all(
 
   archive + packer.finish()
 }
+
+// A frame's payload, and the text that its checksum says it stands for.
+pub data Forged { payload: List<u8>, text: List<u8> }
+
+// Puts an archive together without the packer, as anyone could, with checksums that fit.
+pub fn forge_all(forged: [Forged]) -> List<u8> {
+  var writer = frames.Writer.new(), archive = List<u8>(), text_checksum = u32(0)
+  for Forged { payload, text } in forged {
+    text_checksum = crc.crc32(text_checksum, text)
+    writer.write(Frame { payload, text_checksum }, edit archive)
+  }
+
+  writer.write(Frame { payload: [], text_checksum }, edit archive)
+  archive
+}
+
+pub fn forge(payload: [u8], text: [u8]) -> List<u8> { forge_all([Forged { payload, text }]) }
 
 pub fn unpack_all(archive: [u8]) -> List<u8> {
   var unpacker = unpack.Unpacker.new(), text = List<u8>(), at = 0

@@ -1,15 +1,15 @@
 // Pins the archive's format in the corners that no small scan reaches: up to a million beams, huge
 // coordinates and distances, every kind of jump, and all sizes of error.
 //
-// The records are made up with integers alone, so the archive is always the one that the first
-// release would have written. Its checksum stands in for a stored copy.
+// The records are made up with integers alone, so each archive is always the same, and its checksum
+// stands in for a stored copy. The one without rows is what the first release would have written.
+// Those with rows, and with precisions, are pinned as the releases that added them wrote them.
 
 import crc
 import random { Rng }
 import ./angles { Turn, times }
-import ./archives { unpack_all }
+import ./archives { Forged, forge_all, unpack_all }
 import ./figures { Figure }
-import ./frames { Frame }
 import ./lines { Places, Point }
 import ./range_coder { Encoder }
 import ./records { RecordCoder, Scaling, Storage }
@@ -84,8 +84,7 @@ fn any_pattern(edit rng: Rng) -> List<u8> {
   concat([[letter, ',', letter, '\t', 'a', ' '], rng.bytes(rng.below(100))])
 }
 
-// Returns a frame's payload, and the text that it stands for.
-fn any_station(edit rng: Rng, edit coder: RecordCoder, device: Scanner) -> (List<u8>, List<u8>) {
+fn any_station(edit rng: Rng, edit coder: RecordCoder, device: Scanner) -> Forged {
   var encoder = Encoder.new(), text = List<u8>(), head = Head.new(device)
   var pattern = any_pattern(edit rng)
   places = Places(rng.below(10))
@@ -116,28 +115,30 @@ fn any_station(edit rng: Rng, edit coder: RecordCoder, device: Scanner) -> (List
   }
 
   coder.put_end_of_frame(edit encoder)
-  (encoder.finish(), text)
+  Forged { payload: encoder.finish(), text }
+}
+
+// Checks that the frames unpack to their text. Returns the size and the checksum of their archive,
+// and then those of the text.
+fn checksums_of(stations: [Forged]) -> ((Size, u32), (Size, u32)) {
+  archive = forge_all(stations)
+  text = stations.flat_map(station => station.text)
+  expect unpack_all(archive) == text
+
+  // A CRC of the whole archive would be blind, since each frame ends with its own.
+  ((archive.size, crc.crc32(0, archive.reversed())), (text.size, crc.crc32(0, text)))
 }
 
 // If this fails, archives that people already have can't be read. Don't change the checksums.
 test "every kind of record is written and read as the first release did" {
-  var rng = random.new(1), coder = RecordCoder.new(), writer = frames.Writer.new()
-  var archive = List<u8>(), text = List<u8>(), text_checksum = u32(0)
+  var rng = random.new(1), coder = RecordCoder.new(), stations = List<Forged>()
   for count in [1, 2, 3, 64, 65, 66, 100, 360, 1001, 10_000, 40_000, 360_000, max_beams] {
     for _ in 0..8 {
-      (payload, piece) = any_station(edit rng, edit coder, any_scanner(edit rng, count))
-      text.extend(piece)
-      text_checksum = crc.crc32(text_checksum, piece)
-      writer.write(Frame { payload, text_checksum }, edit archive)
+      stations.push(any_station(edit rng, edit coder, any_scanner(edit rng, count)))
     }
   }
 
-  writer.write(Frame { payload: [], text_checksum }, edit archive)
-
-  // A CRC of the whole would be blind, since each frame ends with its own.
-  expect (archive.size, crc.crc32(0, archive.reversed())) == (134_784, 3098923040)
-  expect (text.size, text_checksum) == (3_639_452, 1757811029)
-  expect unpack_all(archive) == text
+  expect checksums_of(stations) == ((134_784, 3098923040), (3_639_452, 1757811029))
 }
 
 fn any_scale(edit rng: Rng) -> Scale {
@@ -183,7 +184,7 @@ fn station_with_rows(
   edit coder: RecordCoder,
   device: Scanner,
   has_precisions: Bool,
-) -> (List<u8>, List<u8>) {
+) -> Forged {
   var encoder = Encoder.new(), text = List<u8>(), head = Head.new(device)
   coder.put_scanner(edit encoder, device)
   if not coder.has_rows { coder.put_rows(edit encoder) }
@@ -222,24 +223,17 @@ fn station_with_rows(
   }
 
   coder.put_end_of_frame(edit encoder)
-  (encoder.finish(), text)
+  Forged { payload: encoder.finish(), text }
 }
 
-// Returns the size and the checksum of an archive with rows, and then those of its text.
 fn checksums_with_rows(has_precisions: Bool) -> ((Size, u32), (Size, u32)) {
-  var rng = random.new(2), coder = RecordCoder.new(), writer = frames.Writer.new()
-  var archive = List<u8>(), text = List<u8>(), text_checksum = u32(0)
+  var rng = random.new(2), coder = RecordCoder.new(), stations = List<Forged>()
   for count in [1, 2, 65, 100, 360, 40_000, 100, 360] {
-    (payload, piece) =
-      station_with_rows(edit rng, edit coder, any_scanner(edit rng, count), has_precisions)
-    text.extend(piece)
-    text_checksum = crc.crc32(text_checksum, piece)
-    writer.write(Frame { payload, text_checksum }, edit archive)
+    device = any_scanner(edit rng, count)
+    stations.push(station_with_rows(edit rng, edit coder, device, has_precisions))
   }
 
-  writer.write(Frame { payload: [], text_checksum }, edit archive)
-  expect unpack_all(archive) == text
-  ((archive.size, crc.crc32(0, archive.reversed())), (text.size, text_checksum))
+  checksums_of(stations)
 }
 
 // If these fail, archives with further numbers can't be read. Don't change the checksums.

@@ -1,7 +1,7 @@
 // These tests run the real main on a simulated machine.
 import server/scenarios { CommandResult, check_all_or_nothing, run_command }
 import server/scenarios { read_file, read_file_bytes, write_file }
-import ./archives { pack_all }
+import ./archives { forge, pack_all }
 import ./batches
 import ./tunnel { Rig, text_of }
 
@@ -339,12 +339,10 @@ test "--first refuses an archive that's damaged anywhere, and gives no wrong lin
 test "--first checks the text of the frame that it stops in" with scenarios {
   with_tool(() => {
     // The frame's text comes out in several pieces, and the first line ends in the first of them.
-    archive = pack_all("{"x".repeat(999)}\n".repeat(200))
-    var reader = frames.Reader.new(), writer = frames.Writer.new(), forged = List<u8>()
-    frame = reader.read(archive).0
-    text_checksum = frame.text_checksum ^ 1
-    writer.write(frames.Frame { ..frame, text_checksum }, edit forged)
-    writer.write(frames.Frame { payload: [], text_checksum }, edit forged)
+    text = "{"x".repeat(999)}\n".repeat(200)
+    archive = pack_all(text)
+    var reader = frames.Reader.new()
+    forged = forge(reader.read(archive).0.payload, text[..text.size - 2] + "y\n")
 
     expect run_command("unpack --first 1 -o kept", input: forged)
       == CommandResult { exit_code: 1, stderr: "sweep: {Damage.wrong_text.message}\n" }

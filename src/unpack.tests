@@ -1,16 +1,6 @@
-import ./archives { pack_all, unpack_all }
+import ./archives { forge, pack_all, unpack_all }
 import ./figures
-import ./frames { Frame }
 import ./range_coder { Encoder }
-
-// Anyone can work out the checksums, so the records have to be safe without them.
-fn forge(payload: [u8], text: Str) -> List<u8> {
-  text_checksum = crc.crc32(0, text)
-  var writer = frames.Writer.new(), archive = List<u8>()
-  writer.write(Frame { payload, text_checksum }, edit archive)
-  writer.write(Frame { payload: [], text_checksum }, edit archive)
-  archive
-}
 
 fn one_point() -> List<u8> {
   var coder = RecordCoder.new(), encoder = Encoder.new()
@@ -51,6 +41,7 @@ test "a number is put back into its line, unless its place is past the end" {
   }
 }
 
+// Anyone can work out the checksums, so the records have to be safe without them.
 test "a made-up payload is refused" (payload: List<u8>) {
   expect unpack_all(forge(payload + [0], "something else")) fails :bad_record | :wrong_text
 }
