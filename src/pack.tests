@@ -1,8 +1,8 @@
-import random
+import random { Rng }
 import ./archives { expect_round_trip }
 import ./rows { Row }
 import ./scanner
-import ./tunnel { Rig, text_of }
+import ./tunnel { Rig, Shot, text_of }
 
 type SmallBatch = Int where 1 <= it <= 200
 
@@ -72,35 +72,42 @@ test "a scan whose missed beams are written as zeros takes under seven bits a li
   expect 8 * expect_round_trip(text_of(points)) < 7 * points.size
 }
 
-// A scan in which one beam in fifty is written as zeros, and there are as many strays. `more` is
-// given each hit's shot, and returns the rest of its line. `odd` does the same for the others.
-fn scan_with(more: fn(tunnel.Shot) -> Text, odd: fn(Bool) -> Text) -> Text {
-  var text = ""
-  for at, shot in Rig { missed: 0.0 }.shots() {
-    if at % 50 == 7 {
-      text.add("0 0 0{odd(false)}\n")
-    } else {
-      text.add("{text_of([shot.point]).trim()}{more(shot)}\n")
-    }
+// Writes a line for each shot. `line_of` is given its x, y and z as text, and a source of noise.
+fn scan_with(rig: Rig, line_of: fn(Str, Shot, edit Rng) -> Text) -> Text {
+  var text = "", rng = random.new(1)
+  for shot in rig.shots() {
+    text.add("{line_of(text_of([shot.point]).trim(), shot, edit rng)}\n")
+  }
 
+  text
+}
+
+const misses_none = Rig { missed: 0.0 }
+
+// Writes one line in fifty as zeros, and adds as many strays. `rest_of` returns what follows z on
+// those lines, and is told whether it's a stray's.
+fn with_odd_lines(scan: Str, rest_of: fn(Bool) -> Text) -> Text {
+  var text = ""
+  for at, line in scan.lines() {
+    text.add(if at % 50 == 7 { "0 0 0{rest_of(false)}\n" } else { "{line}\n" })
     if at % 50 == 30 {
-      text.add("512345.{100 + at % 900} 5412345.000 433.{999 - at % 899}{odd(true)}\n")
+      text.add("512345.{100 + at % 900} 5412345.000 433.{999 - at % 899}{rest_of(true)}\n")
     }
   }
 
   text
 }
 
+fn bare_scan() -> Text { with_odd_lines(text_of(misses_none.points()), _ => "") }
+
 test "further numbers cost little more than their noise" {
-  var rng = random.new(1)
-  bare = scan_with(_ => "", _ => "")
-  full = scan_with(
-    shot => {
-      intensity = F64(5 * shot.beam - 7 * shot.sweep) + 25.0 * rng.normal()
-      " {intensity.to_fixed(0)} {shot.beam * shot.beam * 7919 % 256} 0.250"
-    },
-    _ => " 0 0 0.500000",
-  )
+  bare = bare_scan()
+  scan = scan_with(misses_none, (point, shot, edit rng) => {
+    intensity = F64(5 * shot.beam - 7 * shot.sweep) + 25.0 * rng.normal()
+    "{point} {intensity.to_fixed(0)} {shot.beam * shot.beam * 7919 % 256} 0.250"
+  })
+
+  full = with_odd_lines(scan, _ => " 0 0 0.500000")
 
   // The noise has 6.7 bits. The bands have to be learned in the first of sixty sweeps.
   expect 8 * (expect_round_trip(full) - expect_round_trip(bare)) < 8 * bare.count("\n")
@@ -126,7 +133,7 @@ test "any points come back with any further numbers and any skip" (
 }
 
 test "a point number before x costs almost nothing" {
-  bare = scan_with(_ => "", _ => "")
+  bare = bare_scan()
   var numbered = ""
   for at, line in bare.lines() { numbered.add("{at + 1} {line}\n") }
   extra = expect_round_trip(numbered, skip: 1) - expect_round_trip(bare)
@@ -136,12 +143,18 @@ test "a point number before x costs almost nothing" {
 }
 
 test "the numbers of strays and fillers have no bearing on the hits'" {
-  var tame_rng = random.new(1), wild_rng = random.new(1), odd = random.new(2)
-  tame = scan_with(shot => intensity(shot, edit tame_rng), _ => " 0.500000")
-  wild = scan_with(
-    shot => intensity(shot, edit wild_rng),
-    is_stray => if is_stray { " {odd.float().to_fixed(9)}" } else { " 0.500000" },
-  )
+  scan = scan_with(misses_none, (point, shot, edit rng) => {
+    level = (F64(2000 + 5 * shot.beam - 7 * shot.sweep) + 25.0 * rng.normal()).round()
+    "{point} {(level / 4095.0).to_fixed(6)}"
+  })
+
+  var odd = random.new(2)
+  tame = with_odd_lines(scan, _ => " 0.500000")
+  wild = with_odd_lines(scan, is_stray => if is_stray {
+    " {odd.float().to_fixed(9)}"
+  } else {
+    " 0.500000"
+  })
 
   var packer = Packer.new()
   _ = packer.pack(wild)
@@ -150,11 +163,6 @@ test "the numbers of strays and fillers have no bearing on the hits'" {
   // Nine places take 30 bits, and the rest is for telling them from the fillers' number.
   strays = tame.lines().count(line => line.starts_with("512345.") and line.ends_with("0.500000"))
   expect 8 * (expect_round_trip(wild) - expect_round_trip(tame)) < 45 * strays
-}
-
-fn intensity(shot: tunnel.Shot, edit rng: random.Rng) -> Text {
-  level = (F64(2000 + 5 * shot.beam - 7 * shot.sweep) + 25.0 * rng.normal()).round()
-  " {(level / 4095.0).to_fixed(6)}"
 }
 
 // Ways of writing a column so that only some of its fields are numbers.
@@ -168,7 +176,7 @@ type Mixture =
   | signs
   | full_floats
 
-fn Mixture.field(self, shot: tunnel.Shot, edit rng: random.Rng) -> Text {
+fn Mixture.field(self, shot: Shot, edit rng: Rng) -> Text {
   level = 900 + 2 * shot.beam - shot.sweep + rng.below(8)
   match self {
     :long_times => "1798000000.{(4 * (150 * shot.sweep + shot.beam)).zero_pad(6)}"
@@ -184,16 +192,14 @@ fn Mixture.field(self, shot: tunnel.Shot, edit rng: random.Rng) -> Text {
 
 // The field's digits are written as `zero` and the nine bytes after it.
 fn size_with(mixture: Mixture, layout: Str, zero: u8) -> Size {
-  var text = "", rng = random.new(1)
-  for shot in Rig {}.shots() {
+  text = scan_with(Rig {}, (point, shot, edit rng) => {
     field = mixture.field(shot, edit rng).bytes
       .map(byte => if byte.is_digit() { byte - '0' + zero } else { byte })
-    line = layout
-      .replace("POINT", text_of([shot.point]).trim())
+    layout
+      .replace("POINT", point)
       .replace("NUMBER", "{rng.below(50)}")
       .replace("FIELD", field.utf8_lossy())
-    text.add("{line}\n")
-  }
+  })
 
   expect_round_trip(text, skip: Int(layout.starts_with("FIELD")))
 }
@@ -207,11 +213,11 @@ test "no column takes more than it would as text" {
 }
 
 test "a column keeps its numbers if the last sweep predicts them, though half are missing" {
-  var rng = random.new(1)
-  text = scan_with(
-    shot => if rng.chance(0.5) { " nan" } else { " #{shot.beam * shot.beam * 7919 % 256}" },
-    _ => "",
-  )
+  scan = scan_with(misses_none, (point, shot, edit rng) => {
+    if rng.chance(0.5) { "{point} nan" } else { "{point} #{shot.beam * shot.beam * 7919 % 256}" }
+  })
+
+  text = with_odd_lines(scan, _ => "")
   expect 10 * expect_round_trip(text.replace("#", "")) < 8 * expect_round_trip(text)
 }
 
@@ -224,11 +230,10 @@ fn to_digits(value: F64, digits: Int, keeps_zeros: Bool) -> Text {
 
 // The levels wander from `lowest` to some 60 above it.
 fn size_of_levels(lowest: Int, text_of_level: fn(Int) -> Text) -> Size {
-  var text = "", rng = random.new(1)
-  for shot in Rig {}.shots() {
+  text = scan_with(Rig {}, (point, shot, edit rng) => {
     level = lowest + (shot.beam + 3 * shot.sweep) / 6 + rng.below(6)
-    text.add("{text_of([shot.point]).trim()} {text_of_level(level)}\n")
-  }
+    "{point} {text_of_level(level)}"
+  })
 
   expect_round_trip(text)
 }
@@ -255,11 +260,10 @@ test "a column's scale suits its whole sweep, wherever the odd part is" {
   beams = each(2048, 1024)
   rig = Rig { sweeps: 8192 / beams, beams, beam_step: 0.07, missed: 0.0 }
   sizes = [0, beams / 3, 2 * beams / 3].map(dark_start => {
-    var text = "", rng = random.new(1)
-    for shot in rig.shots() {
+    text = scan_with(rig, (point, shot, edit rng) => {
       level = if 0 <= shot.beam - dark_start < beams / 3 { 0 } else { 2000 + rng.below(64) }
-      text.add("{text_of([shot.point]).trim()} {(F64(level) / 4095.0).to_fixed(6)}\n")
-    }
+      "{point} {(F64(level) / 4095.0).to_fixed(6)}"
+    })
 
     expect_round_trip(text)
   })
