@@ -145,13 +145,13 @@ as a *record*. Records are grouped into *frames*, and each frame has a checksum 
 **Only tested**
 - That the scanner is found, that good points are given their beams, and that strays nearer than the
   limit above are still told from them.
-- How much a scan shrinks and how long it takes, with perfect angles (test/scan.sh) and with wobbling
+- How much a scan shrinks and how long it takes, with perfect angles (test/scan.py) and with wobbling
   ones, many stations, bursts of junk or a moving profiler (test/rough_scans.py).
 - How long `--first` takes (test/first_lines.py), and that it refuses damage after its lines.
 - What each kind of column adds to the size, with missed beams and strays too (test/columns.py).
 - The size of columns that mix numbers and text or are written with `%g`, of a station just after a
   fine scan, and of lines that all have one width (test/sizes.py).
-- That unpacking as a whole takes no more memory for a longer scan (test/scan.sh), and takes it only
+- That unpacking as a whole takes no more memory for a longer scan (test/scan.py), and takes it only
   for the columns that the file has (test/columns.py).
 - That decoding doesn't vary. The tables, five stored archives (src/unpack.tests,
   test/old_archives.sh) and made-up records for the format's corners (src/format.tests) are pinned.

@@ -1,49 +1,32 @@
 #!/usr/bin/env python3
 """Packs scans with further columns, and checks what each adds to the size and to the memory."""
 
-import os
-import re
-import subprocess
-import sys
 from concurrent.futures import ThreadPoolExecutor
+from pathlib import Path
 
-program = os.environ["PROGRAM"]
-tunnel = os.path.join(os.path.dirname(__file__), "tunnel.py")
-
-
-def output_of(*command, input=None):
-    return subprocess.run(command, input=input, stdout=subprocess.PIPE, check=True).stdout
-
-
-def scan(*options):
-    return output_of(sys.executable, tunnel, "--step", "0.4", *options)
-
-
-def pack(text, skip=0):
-    archive = output_of(program, "pack", "--skip", str(skip), input=text)
-    assert output_of(program, "unpack", input=archive) == text
-    return archive
+from helpers import can_read_memory, peak_memory, round_trip, scan
 
 
 def bits_a_line(options):
-    text = scan(*options)
-    return 8 * len(pack(text, skip=int("--numbered" in options))) / text.count(b"\n")
+    text = scan(f"--step 0.4 {options}")
+    archive = round_trip(text, "--skip", "1" if "--numbered" in options else "0")
+    return 8 * len(archive) / text.count(b"\n")
 
 
-bare, zeros, strays = (), ("--filler", "0 0 0"), ("--strays", "0.02")
+bare, zeros, strays = "", "--filler '0 0 0'", "--strays 0.02"
 
 # The limits are the owner's, and the last three hold missed beams and strays to the same ones.
 cases = [
-    ("intensity", ("--columns", "intensity"), bare, 8),
-    ("PTX's intensity", ("--columns", "ptx"), bare, 9),
-    ("colour", ("--columns", "colour"), bare, 12),
-    ("bands", ("--columns", "bands"), bare, 1),
-    ("a class code", ("--columns", "class"), bare, 3.1),
-    ("a constant", ("--columns", "constant"), bare, 0.05),
-    ("a point number", ("--numbered",), bare, 0.2),
-    ("PTX with fillers", ("--columns", "ptx", "--filler", "0 0 0 0.500000"), zeros, 9),
-    ("a point number with fillers", ("--numbered", *zeros), zeros, 0.2),
-    ("PTX with wild strays", ("--columns", "ptx", *strays), strays, 9),
+    ("intensity", "--columns intensity", bare, 8),
+    ("PTX's intensity", "--columns ptx", bare, 9),
+    ("colour", "--columns colour", bare, 12),
+    ("bands", "--columns bands", bare, 1),
+    ("a class code", "--columns class", bare, 3.1),
+    ("a constant", "--columns constant", bare, 0.05),
+    ("a point number", "--numbered", bare, 0.2),
+    ("PTX with fillers", "--columns ptx --filler '0 0 0 0.500000'", zeros, 9),
+    ("a point number with fillers", f"--numbered {zeros}", zeros, 0.2),
+    ("PTX with wild strays", f"--columns ptx {strays}", strays, 9),
 ]
 
 scans = [bare, zeros, strays] + [options for _, options, _, _ in cases]
@@ -56,21 +39,14 @@ for name, options, without, most in cases:
     assert added <= most, name
 
 
-def peak_memory(text, skip=0):
-    """In KB. It's read while the last of the text is still to come out."""
-    with open("scan.swp", "wb") as file:
-        file.write(pack(text, skip))
-    with subprocess.Popen([program, "unpack", "scan.swp"], stdout=subprocess.PIPE) as child:
-        child.stdout.read(len(text) - 300_000)
-        with open(f"/proc/{child.pid}/status") as status:
-            peak = int(re.search(r"VmHWM:\s*(\d+)", status.read()).group(1))
-        child.stdout.read()
-    return peak
+def memory_to_unpack(text):
+    Path("scan.swp").write_bytes(round_trip(text))
+    return peak_memory("scan.swp", len(text))
 
 
-if os.path.exists("/proc/self/status"):
+if can_read_memory:
     # A column takes about 90 KB, and a line may have 21 of them.
-    text = scan("--azimuth", "0", "90")
-    none, one, twelve = (peak_memory(text.replace(b"\n", b" 7" * n + b"\n")) for n in (0, 1, 12))
+    text = scan("--step 0.4 --azimuth 0 90")
+    none, one, twelve = (memory_to_unpack(text.replace(b"\n", b" 7" * n + b"\n")) for n in (0, 1, 12))
     print(f"unpacking takes {none} KB bare, {one} with a number and {twelve} with twelve")
     assert one < none + 768 and twelve < none + 2048

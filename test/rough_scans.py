@@ -1,30 +1,18 @@
 #!/usr/bin/env python3
 """Packs scans that no perfect scanner made, and checks their size and the work that it takes."""
 
-import os
 import random
 import resource
-import subprocess
-import sys
 
-program = os.environ["PROGRAM"]
-tunnel = os.path.join(os.path.dirname(__file__), "tunnel.py")
+from helpers import expect_unpacks, pack, scan
 
 
-def output_of(*command, input=None):
-    return subprocess.run(command, input=input, stdout=subprocess.PIPE, check=True).stdout
-
-
-def scan(options):
-    return output_of(sys.executable, tunnel, *options.split())
-
-
-def pack(text):
-    """Returns the bits for each point, and the seconds of processor time."""
+def measure(text):
+    """Returns the bits for each point, and the seconds of processor time that packing took."""
     before = resource.getrusage(resource.RUSAGE_CHILDREN).ru_utime
-    archive = output_of(program, "pack", input=text)
+    archive = pack(text)
     seconds = resource.getrusage(resource.RUSAGE_CHILDREN).ru_utime - before
-    assert output_of(program, "unpack", input=archive) == text
+    expect_unpacks(archive, text)
     return 8 * len(archive) / text.count(b"\n"), seconds
 
 
@@ -42,7 +30,7 @@ def with_bursts(text):
 
 # Times are counted in this one's, so that a slower machine passes too. The limits are two or three
 # times what was measured. Before searches were rationed, the profiler took over 500.
-_, perfect_seconds = pack(scan("--step 0.4"))
+_, perfect_seconds = measure(scan("--step 0.4"))
 
 for name, text, most_bits, most_time in [
     ("8 arc seconds of wobble", scan("--step 0.4 --wobble 8"), 5.0, 10),
@@ -53,7 +41,7 @@ for name, text, most_bits, most_time in [
     ("bursts of junk", with_bursts(scan("--step 0.15")), 14.0, 70),
     ("a profiler", scan("--step 0.4 --advance 0.02"), 15.0, 60),
 ]:
-    bits, seconds = pack(text)
+    bits, seconds = measure(text)
     time = seconds / perfect_seconds
     print(f"{name}: {bits:.2f} bits a point, in {time:.1f} times a perfect scan's time")
     assert bits < most_bits and time < most_time, name
