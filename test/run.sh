@@ -1,5 +1,6 @@
 #!/bin/sh
 # Tests the output and exit codes of the built program, $PROGRAM. It runs in an empty folder.
+# same_file.py tests which outputs are refused.
 set -eu
 
 # Runs a command, saves what it prints in the files out and err, and checks its exit code.
@@ -28,30 +29,6 @@ cmp scan.xyz out
 
 expect_exit 1 "$PROGRAM" unpack scan.xyz
 expect_text err "isn't a sweep archive"
-
-# -o never replaces the input, by whatever name or route the input arrives.
-cp scan.swp original.swp
-ln scan.swp hard.swp
-ln -s scan.swp soft.swp
-for command in pack unpack info; do
-  for name in scan.swp hard.swp soft.swp; do
-    for input in '' - scan.swp /dev/stdin; do
-      expect_exit 2 "$PROGRAM" $command $input -o $name < scan.swp
-      expect_text err 'the output would replace the input'
-      cmp original.swp $name
-    done
-  done
-done
-
-# Nor does standard output change the input.
-expect_exit 2 sh -c '"$PROGRAM" unpack scan.swp >> scan.swp'
-cmp original.swp scan.swp
-
-# A file that only has the same bytes isn't the input, and nor is a new one.
-for name in original.swp new.xyz; do
-  expect_exit 0 "$PROGRAM" unpack -o $name < scan.swp
-  cmp scan.xyz $name
-done
 
 expect_exit 2 "$PROGRAM" pack missing
 expect_text err 'no such file or folder'

@@ -1,5 +1,6 @@
 #!/usr/bin/env python3
-"""Tries each way of giving the program its input with each way of giving it its output."""
+"""Checks which outputs are refused: the input, by any name or route, and for `unpack --first` and
+`info`, an archive. Also that a copy, a named pipe, a socket or a terminal is mistaken for neither."""
 
 import itertools
 import os
@@ -8,31 +9,40 @@ import socket
 import subprocess
 from pathlib import Path
 
-program = os.environ["PROGRAM"]
+from helpers import output_of, pack, program
+
 scan = b"X Y Z\n1.000 2.000 3.000\n"
-archive = subprocess.run([program, "pack"], input=scan, stdout=subprocess.PIPE, check=True).stdout
-contents = {"pack": scan, "unpack": archive, "info": archive}
+archive = pack(scan)
+jobs = [("pack", scan), ("pack", archive), ("unpack", archive), ("info", archive)]
 
 # In the last, the shell has already read a line, as a script does to drop a header.
 inputs = ["{run} in", "{run} < in", "{run} - < in", "{run} /dev/stdin < in", "{run} <> in"]
-inputs += ["{{ read -r header; {run}; }} < in"]
+inputs += ["{run} in < in", "{{ read -r header; {run}; }} < in"]
 outputs = ["-o {0}", ">> {0}", "1<> {0}", "-o - >> {0}", "-o /dev/stdout >> {0}"]
 
 Path("in").touch()
 os.link("in", "hard")
 os.symlink("in", "soft")
-for command, source, target in itertools.product(contents, inputs, outputs):
+for (command, content), source, target in itertools.product(jobs, inputs, outputs):
     for name in ["in", "hard", "soft", "other"]:
         header = b"header\n" if "header" in source else b""
-        Path("in").write_bytes(header + contents[command])
+        Path("in").write_bytes(header + content)
         Path("other").write_bytes(b"")
         line = source.format(run=f'"$PROGRAM" {command} {target.format(name)}')
         result = subprocess.run(line, shell=True, stderr=subprocess.PIPE)
-        assert Path("in").read_bytes() == header + contents[command], f"{line} changed its input"
+        for alias in ["in", "hard", "soft"]:
+            assert Path(alias).read_bytes() == header + content, f"{line} changed its input"
         if name == "other":
             assert result.returncode == 0 and Path("other").read_bytes(), line
         else:
-            assert result.returncode == 2 and b"would replace the input" in result.stderr, line
+            assert result.returncode == 2 and b"the output would replace the input" in result.stderr, line
+
+# A file that only has the same bytes isn't the input, and nor is a new one.
+Path("in").write_bytes(archive)
+Path("copy").write_bytes(archive)
+for name in ["copy", "new"]:
+    output_of("sh", "-c", f'"$PROGRAM" unpack -o {name} < in')
+    assert Path(name).read_bytes() == scan, name
 
 # `unpack --first` and `info` replace no archive, whatever they read and however -o names it.
 Path("another").write_bytes(archive)
