@@ -131,6 +131,9 @@ fn Stretch.line_of(self, point_at: Size) -> Size {
   require point_at <= @points.size
   claim result <= @lines.size and @lines[..result].count(line => line.has_point) == point_at
 
+  // This only saves time, in a batch of many lines and no points.
+  if point_at == @points.size { return @lines.size }
+
   var passed = 0
   for at, line in @lines {
     invariant passed == @lines[..at].count(each => each.has_point) <= point_at
