@@ -104,7 +104,6 @@ pub inline fn PointSplitter.split(edit self, line: [u8], edit pattern: List<u8>)
     var at = 0
     for axis, found in written {
       invariant at == if axis == 0 { 0 } else { written[axis - 1].end }
-      invariant @places == old @places and pattern.size <= at <= line.size
       invariant letters_in(pattern) == axis and joined(pattern, point, @places) == line[..at]
 
       figure = found.figure

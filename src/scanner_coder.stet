@@ -72,13 +72,7 @@ fn put_pose(edit numbers: NumberCoder, edit encoder: Encoder, pose: PoseNumbers)
   spec whole = coded_pose(old numbers, pose, 0)
   claim encoder.decisions == old encoder.decisions + whole.decisions and numbers == whole.coder
 
-  for at, number in pose {
-    spec rest = coded_pose(numbers, pose, at)
-
-    invariant encoder.decisions + rest.decisions == old encoder.decisions + whole.decisions
-
-    numbers.put(edit encoder, number)
-  }
+  for number in pose { numbers.put(edit encoder, number) }
 }
 
 fn get_pose(edit numbers: NumberCoder, edit decoder: Decoder) -> PoseNumbers {

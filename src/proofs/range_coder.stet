@@ -34,8 +34,6 @@ proof fn shift_widens(interval: Interval) {
   claim Int(interval.shifted().high) - interval.shifted().low > Int(interval.high) - interval.low
 
   prove interval.low >> 56 == interval.high >> 56
-  prove interval.shifted().high
-    == (Int(interval.high) - (Int(interval.high >> 56) << 56)) * 256 + 255
 }
 
 proof fn middle_is_inside(interval: Interval, chance: Chance) {
